@@ -1,0 +1,109 @@
+// The state that all connections share: who is in which room, and what each has yet to be sent.
+// A change runs on a draft, so one that's refused or that panics leaves everything as it was.
+import shared_state { SharedState, Table, Tx, Visitor }
+import tasks
+import ./protocol { Command, Name }
+
+const max_players = 4
+const max_outbox_size = 128 << 10  // A client that falls further behind is disconnected.
+
+pub const output_added = tasks.Notify.new()
+
+pub shared port Shared = SharedState<Lobby>
+
+pub type ClientId = Int
+
+// What a client has yet to be sent. If `is_last` is set, its connection ends after that.
+pub data Outbox { text: Text = "", is_last: Bool = false }
+
+data Client { outbox: Outbox = Outbox {}, room: Name? = none }
+data Member { client: ClientId, name: Name }
+
+// A room exists only while it has members.
+data Room { members: List<Member> = [] }
+
+pub type Lobby {
+  clients: Table<ClientId, Client> = Table(),
+  rooms: Table<Name, Room> = Table(),
+  next_client: ClientId = 1,
+}
+
+pub table Refusal | message: Str {
+  already_in_room | "You're already in a room."
+  room_full       | "That room is full."
+  name_taken      | "Someone in that room has that name."
+}
+
+fn Lobby.visit_tables(edit self, edit visitor: Visitor) {
+  @clients.visit(edit visitor)
+  @rooms.visit(edit visitor)
+}
+
+pub fn new() -> SharedState<Lobby> { shared_state.new(Lobby {}, Lobby.visit_tables) }
+
+// ## Connections
+
+pub fn Lobby.connect(edit self) -> ClientId {
+  id = @next_client
+  @next_client += 1
+  @clients.put(id, Client {})
+  id
+}
+
+// It's safe to call this twice, since an interrupted cleanup runs again.
+pub fn Lobby.disconnect(edit self, edit tx: Tx, id: ClientId) {
+  if @clients.get(id)?.room is not none { @leave(edit tx, id) }
+  @clients.remove(id)
+}
+
+pub fn Lobby.has_output(self, id: ClientId) -> Bool { not @clients.at(id).outbox.text.is_empty() }
+
+pub fn Lobby.take_outbox(edit self, id: ClientId) -> Outbox {
+  replace(edit @clients.at_to_edit(id).outbox, Outbox {})
+}
+
+pub fn Lobby.tell(edit self, edit tx: Tx, id: ClientId, text: Str) {
+  edit outbox = @clients.at_to_edit(id).outbox
+  if outbox.is_last { return }
+  outbox.is_last = outbox.text.size + text.size > max_outbox_size
+  outbox.text.add(if outbox.is_last { "You fell too far behind. Goodbye.\n" } else { text })
+  tx.wake_all(output_added.derive(id))
+}
+
+fn Lobby.tell_room(edit self, edit tx: Tx, room: Name, text: Str) {
+  for id in @rooms.at(room).members.map(member => member.client) { @tell(edit tx, id, text) }
+}
+
+// ## Commands
+
+pub fn Lobby.run(edit self, edit tx: Tx, id: ClientId, command: Command) fails Refusal {
+  match command {
+    :join(room, player) => @join(edit tx, id, room, player)
+  }
+}
+
+fn Lobby.join(edit self, edit tx: Tx, id: ClientId, room_name: Name, name: Name) {
+  if @clients.at(id).room is not none { fail Refusal.already_in_room }
+  edit room = @rooms.get_or_insert(room_name, Room {})
+  if room.members.size >= max_players { fail Refusal.room_full }
+  if room.members.any(member => member.name == name) { fail Refusal.name_taken }
+
+  room.members.push(Member { client: id, name })
+  news = "{name} joins {room_name}. Here now: {room.roster()}.\n"
+  @clients.at_to_edit(id).room = room_name
+  @tell_room(edit tx, room_name, news)
+}
+
+fn Lobby.leave(edit self, edit tx: Tx, id: ClientId) {
+  room_name = @clients.at_to_edit(id).room.take() else panic("the client is in a room")
+  edit room = @rooms.at_to_edit(room_name)
+  member = room.members.remove(room.position_of(id))
+  if room.members.is_empty() { return @rooms.remove(room_name) }
+  @tell_room(edit tx, room_name, "{member.name} leaves.\n")
+}
+
+fn Room.position_of(self, id: ClientId) -> Size {
+  @members.find_where(member => member.client == id) else panic("a client is a member of its room")
+}
+
+fn Room.roster(self) -> Text { @members.map(member => member.name).join(", ") }

@@ -1,0 +1,72 @@
+// Handles one connection: it runs each line as a command, and sends whatever is in its outbox.
+import net
+import shared_state
+import tasks
+import server/listener
+import ./lobby { ClientId, Shared }
+import ./protocol
+
+const max_line_size = 256
+
+const welcome = "Welcome to Copper in a Dish. To play, type: join ROOM NAME\n"
+
+pub const options: listener.Options = listener.Options {
+  shutdown_timeout: 4s,
+  idle_timeout: 1h,  // People take their time, and a player may have to wait for three others.
+  memory_per_connection: 256 << 10,
+  limits: tasks.Limits { cpu: :per_slice(10s), memory: 4 << 20 },
+}
+
+// However a connection ends, its Session is dropped, and that gives up its place.
+unique type Session { id: ClientId } cleanup disconnect(id)
+
+fn disconnect(id: ClientId) {
+  shared_state.change(Shared, (state, tx) => state.disconnect(edit tx, id))
+}
+
+pub fn handle_connection(edit connection: listener.Connection) {
+  session = Session { id: shared_state.change(Shared, (state, _) => state.connect()) }
+  id = session.id
+  connection.send(welcome)
+  loop {
+    outbox = shared_state.change(Shared, (state, _) => state.take_outbox(id))
+    connection.send(outbox.text)
+    if outbox.is_last { return }
+
+    connection.mark_idle()
+    line = connection.read_line_or(
+      max_line_size,
+      lobby.output_added.derive(id),
+      () => shared_state.read(Shared, state => state.has_output(id)),
+    ) catch :too_long {
+      // A slip of the keyboard shouldn't cost a player the game, so the connection stays open.
+      connection.skip_line()
+      refuse(id, "That line is too long.")
+      continue
+    }
+
+    if line is some(typed) and not typed.trim().is_empty() { run_line(id, typed) }
+  }
+}
+
+fn run_line(id: ClientId, line: [u8]) {
+  command = protocol.parse(line) catch mistyped { return refuse(id, mistyped.hint) }
+  shared_state.change(Shared, (state, tx) => state.run(edit tx, id, command)) catch refusal {
+    refuse(id, refusal.message)
+  }
+}
+
+// This goes through the outbox, so that it stays in order with the news of other players.
+fn refuse(id: ClientId, reason: Str) {
+  shared_state.change(Shared, (state, tx) => state.tell(edit tx, id, "Refused: {reason}\n"))
+}
+
+// The listener calls this whenever a connection ends, unless handle_connection returned normally.
+pub fn send_goodbye(socket: net.Conn, reason: listener.EndReason) {
+  match reason {
+    :full => _ = Net.write(socket, "The server is full. Try again later.\n")
+    :draining => _ = Net.write(socket, "The server is shutting down. Goodbye.\n")
+    :idle => _ = Net.write(socket, "You've been silent for an hour. Goodbye.\n")
+    :too_long | :stopped(_) | :closed | :aborted => {}
+  }
+}
