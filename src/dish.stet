@@ -11,12 +11,30 @@ pub type Seat = Int where 0 <= it < max_players
 
 pub type Cell = outside | empty | glass | crystal(owner: Seat)
 
+// Players know an inlet by its number, counted clockwise from the top.
+pub const inlet_count = 8
+pub type Inlet = Int where 1 <= it <= inlet_count
+
+pub table spot_of(inlet: Inlet) -> Spot {
+  1    => grid.at(12, 0)
+  2    => grid.at(18, 6)
+  3    => grid.at(18, 12)
+  4    => grid.at(12, 18)
+  5    => grid.at(6, 18)
+  6    => grid.at(0, 12)
+  7    => grid.at(0, 6)
+  else => grid.at(6, 0)
+}
+
 pub type Dish {
   pub readonly cells: List<Cell>,  // by spot
   pub readonly seeds: List<Spot>,  // by seat
 } where cells.size == spot_count
   // **Every crystal cell is connected to its owner's seed,** by cells of the same crystal.
   claim every spot: Spot { is_rooted(@cells, @seeds, spot) }
+
+  // **No inlet is cut off from every crystal.**
+  claim every inlet: Inlet { feeds_a_crystal(@cells, inlet) }
 
 pub spec fn is_rooted(cells: [Cell], seeds: [Spot], spot: Spot) -> Bool {
   cells.size == spot_count
@@ -29,10 +47,20 @@ pub spec fn crystal_of(cells: [Cell], owner: Seat) -> [Bool] {
   cells.map(cell => cell == :crystal(owner))
 }
 
+// An inlet that a crystal has covered counts, by a path of one spot.
+pub spec fn feeds_a_crystal(cells: [Cell], inlet: Inlet) -> Bool {
+  cells.size == spot_count and any spot: Spot {
+    cells[spot] is :crystal(_) and leads(unblocked(cells), spot_of(inlet), spot)
+  }
+}
+
+pub spec fn unblocked(cells: [Cell]) -> [Bool] { cells.map(cell => cell is :empty | :crystal(_)) }
+
 pub table Refusal | message: Str {
   outside_dish    | "That's outside the dish."
   occupied        | "That spot isn't empty."
   not_by_crystal  | "A new cell has to share a side with your crystal."
+  cuts_off_inlet  | "That baffle would cut an inlet off from every crystal."
 }
 
 // ## A new dish
@@ -72,6 +100,7 @@ pub fn Dish.new(players: PlayerCount) -> Dish {
     if cells[spot] is :crystal(owner) { paths.leads_to_itself(crystal_of(cells, owner), spot) }
   }
 
+  if not feeds_every_inlet(cells) { panic("a dish without glass is all one pool") }
   Dish { cells, seeds }
 }
 
@@ -103,7 +132,62 @@ pub fn Dish.grow(edit self, owner: Seat, spot: Spot) fails Refusal {
     else fail Refusal.not_by_crystal
 
   proof growth_stays_rooted(@cells, @seeds, owner, parent, spot)
+  proof growth_cuts_nothing_off(@cells, owner, spot)
   @cells[spot] = :crystal(owner)
+}
+
+// ## Glass
+
+pub spec fn with_glass(cells: [Cell], pane: [Spot]) -> [Cell] {
+  range_list(0, cells.size)
+    .map(spot => if pane.any(each => each == spot) { Cell.glass } else { cells[spot] })
+}
+
+pub fn Dish.set_baffle(edit self, pane: [Spot]) fails Refusal {
+  // **A baffle on empty spots is refused exactly when it would cut an inlet off.**
+  spec proposed = with_glass(old @cells, pane)
+  spec has_room = every spot in pane { old @cells[spot] is :empty }
+  claim succeeds == (has_room and every inlet: Inlet { feeds_a_crystal(proposed, inlet) })
+  claim @cells == if succeeds { proposed } else { old @cells }
+  claim @seeds == old @seeds
+
+  for spot in pane { @check_empty(spot) }
+
+  cells = List.filled_by(spot_count, spot => if pane.has(spot) { Cell.glass } else { @cells[spot] })
+  prove cells == proposed
+  if not feeds_every_inlet(cells) { fail Refusal.cuts_off_inlet }
+
+  proof crystals_stay_rooted(@cells, cells, @seeds)
+  @cells = cells
+}
+
+fn feeds_every_inlet(cells: [Cell]) -> Bool {
+  require cells.size == spot_count
+  claim result == every inlet: Inlet { feeds_a_crystal(cells, inlet) }
+
+  passable = cells.map(cell => cell is not :glass | :outside)
+  prove passable == unblocked(cells)
+  for inlet in 1..inlet_count + 1 {
+    invariant every done in 1..inlet { feeds_a_crystal(cells, done) }
+
+    if not reaches_crystal(cells, paths.reach(passable, spot_of(inlet))) {
+      prove not feeds_a_crystal(cells, inlet)
+      return false
+    }
+  }
+
+  true
+}
+
+fn reaches_crystal(cells: [Cell], reached: [Bool]) -> Bool {
+  require cells.size == spot_count, reached.size == spot_count
+  claim result == any spot: Spot { cells[spot] is :crystal(_) and reached[spot] }
+
+  for spot, cell in cells {
+    if cell is :crystal(_) and reached[spot] { return true }
+  }
+
+  false
 }
 
 // ## Lemmas
@@ -139,5 +223,18 @@ proof fn crystals_stay_rooted(before: [Cell], after: [Cell], seeds: [Spot]) {
     if before[spot] is :crystal(owner) {
       paths.still_leads(crystal_of(before, owner), crystal_of(after, owner))
     }
+  }
+}
+
+proof fn growth_cuts_nothing_off(cells: [Cell], owner: Seat, spot: Spot) {
+  require cells.size == spot_count, every inlet: Inlet { feeds_a_crystal(cells, inlet) }
+  claim every inlet: Inlet {
+    feeds_a_crystal(cells.with_item_at(spot, :crystal(owner)), inlet)
+  }
+
+  after = cells.with_item_at(spot, :crystal(owner))
+  paths.still_leads(unblocked(cells), unblocked(after))
+  prove every inlet: Inlet { feeds_a_crystal(after, inlet) } by {
+    prove feeds_a_crystal(cells, inlet)
   }
 }

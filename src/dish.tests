@@ -1,4 +1,4 @@
-import ./samples { grow_along, spot }
+import ./samples { grow_along, spot, spots }
 
 test "each player starts with one cell" {
   players = each(2, 3, 4)
@@ -19,4 +19,49 @@ test "a crystal grows from the sides of its own cells, and nowhere else" {
   expect dish.grow(0, spot("g10")) fails :occupied
   expect dish.grow(0, spot("a1")) fails :outside_dish
   expect dish.grow(2, spot("f10")) fails :not_by_crystal
+}
+
+test "every inlet is on the rim" {
+  dish = Dish.new(4)
+  inlet = spot_of(each(1..=inlet_count))
+  expect dish.cells[inlet] is :empty
+  expect grid.neighbors(inlet).count(other => dish.cells[other] is :empty) == 2
+}
+
+test "a baffle needs empty spots, and is set whole or not at all" {
+  var dish = Dish.new(2)
+  expect dish.set_baffle(spots("e10 f10 g10")) fails :occupied
+  expect dish.set_baffle(spots("e2 d2 c2")) fails :outside_dish
+  expect dish.cells == Dish.new(2).cells
+
+  dish.set_baffle(spots("f9 f10 f11"))
+  expect dish.set_baffle(spots("f11")) fails :occupied
+  expect dish.grow(0, spot("f10")) fails :occupied
+}
+
+test "a baffle can't cover an inlet, or close the last gap around one" {
+  var dish = Dish.new(2)
+  expect dish.set_baffle(spots("m1")) fails :cuts_off_inlet
+
+  dish.set_baffle(spots("l1"))
+  expect dish.set_baffle(spots("m2")) fails :cuts_off_inlet
+}
+
+test "glass can wall in one crystal, but not the last that's in reach" {
+  var dish = Dish.new(2)
+  dish.set_baffle(spots("f10 h10 g9 g11"))
+  dish.set_baffle(spots("l10 n10 m9"))
+  expect dish.set_baffle(spots("m11")) fails :cuts_off_inlet
+}
+
+test "glass can split the dish, if each half has a crystal" {
+  var dish = Dish.new(2)
+  dish.set_baffle(List.filled_by(grid.side, row => grid.at(9, row)))
+  expect dish.set_baffle(spots("f10 h10 g9 g11")) fails :cuts_off_inlet
+}
+
+test "an inlet that a crystal covers isn't cut off" {
+  var dish = Dish.new(2)
+  grow_along(edit dish, 1, "m9 m8 m7 m6 m5 m4 m3 m2 m1")
+  dish.set_baffle(spots("l1"))
 }

@@ -8,3 +8,5 @@ pub fn spot(name: Str) -> Spot { grid.parse(name) else panic("there's no spot {n
 pub fn grow_along(edit dish: Dish, owner: Seat, names: Str) {
   for name in names.words() { dish.grow(owner, spot(name)) }
 }
+
+pub fn spots(names: Str) -> List<Spot> { names.words().map(name => spot(name)) }
