@@ -108,6 +108,18 @@ pub fn Dish.new(players: PlayerCount) -> Dish {
 
 pub fn Dish.size_of(self, owner: Seat) -> Size { @cells.count(cell => cell == :crystal(owner)) }
 
+pub fn Dish.owner_of(self, spot: Spot) -> Seat {
+  :crystal(owner) = @cells[spot] else panic("only a crystal cell has an owner")
+  owner
+}
+
+// No crystal cell or glass has been removed, or has changed hands.
+pub spec fn Dish.keeps_all_of(self, earlier: Dish) -> Bool {
+  @seeds == earlier.seeds and every spot: Spot {
+    earlier.cells[spot] is :empty or @cells[spot] == earlier.cells[spot]
+  }
+}
+
 pub spec fn Dish.borders(self, owner: Seat, spot: Spot) -> Bool {
   any other: Spot { touches(spot, other) and @cells[other] == :crystal(owner) }
 }

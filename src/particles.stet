@@ -1,0 +1,185 @@
+// How particles enter, wander and stick.
+import random { Rng }
+import ./dish { Cell, Dish, Inlet, Seat, inlet_count, spot_of }
+import ./grid { Spot, spot_count, touches }
+import ./paths { leads }
+
+pub const per_release = 3
+
+// Where the particles of a release come in.
+pub type Entry = any_inlet | only(Inlet)
+
+// What became of one particle.
+pub data Catch { inlet: Inlet, spot: Spot, owner: Seat }
+
+// ## Where a particle can go
+
+// An inlet is closed once a crystal has covered it.
+pub fn lets_in(dish: Dish, entry: Entry, inlet: Inlet) -> Bool {
+  dish.cells[spot_of(inlet)] is :empty and (entry is :any_inlet or entry == :only(inlet))
+}
+
+pub fn open_inlets(dish: Dish, entry: Entry) -> List<Inlet> {
+  claim every inlet: Inlet { result.has(inlet) == lets_in(dish, entry, inlet) }
+
+  var open = List<Inlet>()
+  for inlet in 1..inlet_count + 1 {
+    invariant every each: Inlet {
+      open.has(each) == (each < inlet and lets_in(dish, entry, each))
+    }
+
+    if lets_in(dish, entry, inlet) { open.push(inlet) }
+  }
+
+  open
+}
+
+// A particle moves on from an empty spot unless it's touching a crystal there.
+pub spec fn is_adrift(dish: Dish, spot: Spot) -> Bool {
+  dish.cells[spot] is :empty and every other: Spot {
+    if touches(spot, other) { dish.cells[other] is not :crystal(_) }
+  }
+}
+
+pub spec fn adrift(dish: Dish) -> [Bool] {
+  range_list(0, spot_count).map(spot => is_adrift(dish, spot))
+}
+
+pub fn drift_map(dish: Dish) -> List<Bool> {
+  claim result == adrift(dish)
+
+  var is_free = List<Bool>()
+  for spot in 0..spot_count {
+    invariant is_free.size == spot
+    invariant every done in 0..spot { is_free[done] == is_adrift(dish, done) }
+
+    is_free.push(dish.cells[spot] is :empty and tips_around(dish, spot).is_empty())
+  }
+
+  is_free
+}
+
+// A particle from this inlet can come to this spot without sticking on the way.
+pub spec fn can_visit(dish: Dish, inlet: Inlet, spot: Spot) -> Bool {
+  dish.cells[spot] is :empty and leads(adrift(dish), spot_of(inlet), spot)
+}
+
+// Some particle can touch this crystal without having touched any crystal before.
+pub spec fn can_reach(dish: Dish, entry: Entry, owner: Seat) -> Bool {
+  any inlet: Inlet, spot: Spot {
+    lets_in(dish, entry, inlet) and can_visit(dish, inlet, spot) and dish.borders(owner, spot)
+  }
+}
+
+// The crystal cells that a particle touches at this spot. Each is as likely to catch it.
+pub fn tips_around(dish: Dish, spot: Spot) -> List<Spot> {
+  claim every tip: Spot {
+    result.has(tip) == (touches(spot, tip) and dish.cells[tip] is :crystal(_))
+  }
+
+  claim every tip in result { touches(spot, tip) and dish.cells[tip] is :crystal(_) }
+
+  grid.neighbors(spot).filter(other => dish.cells[other] is :crystal(_))
+}
+
+// The spots that a particle can step to from this one. Each is as likely as the others.
+pub fn steps_from(dish: Dish, spot: Spot) -> List<Spot> {
+  claim every next in result { touches(spot, next) and dish.cells[next] is :empty }
+
+  grid.neighbors(spot).filter(other => dish.cells[other] is :empty)
+}
+
+// ## A release
+
+// Lets particles in one at a time, so each meets what the earlier ones built. It stops early if
+// they cover the last inlet that it may use.
+pub fn release(edit dish: Dish, entry: Entry, edit rng: Rng) -> List<Catch> {
+  // **A crystal that particles can't reach catches none,** for the whole of the release.
+  claim every caught in result { can_reach(old dish, entry, caught.owner) }
+
+  // Each particle adds one cell to the crystal that caught it, and nothing else changes.
+  claim every seat: Seat {
+    dish.size_of(seat) == (old dish).size_of(seat) + result.count(caught => caught.owner == seat)
+  }
+
+  claim dish.keeps_all_of(old dish)
+  claim result.size <= per_release
+  claim result.size == per_release or every inlet: Inlet { not lets_in(dish, entry, inlet) }
+
+  var catches = List<Catch>()
+  while catches.size < per_release {
+    invariant catches.size <= per_release and dish.keeps_all_of(old dish)
+    invariant every caught in catches { can_reach(old dish, entry, caught.owner) }
+    invariant every seat: Seat {
+      if can_reach(dish, entry, seat) { can_reach(old dish, entry, seat) }
+    }
+
+    invariant every seat: Seat {
+      dish.size_of(seat) == (old dish).size_of(seat) + catches.count(caught => caught.owner == seat)
+    }
+
+    open = open_inlets(dish, entry)
+    if open.is_empty() { break }
+    inlet = open[rng.below(open.size)]
+    caught = wander(dish, inlet, edit rng)
+    prove lets_in(dish, entry, inlet)
+    prove can_reach(dish, entry, caught.owner)
+
+    spec before = dish
+    dish.grow(caught.owner, caught.spot) catch _ { panic("a particle stops beside its crystal") }
+    proof growth_opens_no_way(before, dish, entry, caught.owner, caught.spot)
+    catches.push(caught)
+  }
+
+  catches
+}
+
+// Follows one particle until it touches a crystal. That happens sooner or later, because no inlet
+// is cut off.
+fn wander(dish: Dish, inlet: Inlet, edit rng: Rng) -> Catch {
+  require dish.cells[spot_of(inlet)] is :empty
+  claim can_visit(dish, inlet, result.spot) and dish.borders(result.owner, result.spot)
+
+  is_free = drift_map(dish)
+  var spot = spot_of(inlet)
+  proof paths.leads_to_itself(is_free, spot)
+  while is_free[spot] {
+    invariant can_visit(dish, inlet, spot)
+
+    steps = steps_from(dish, spot)
+    next = steps[rng.below(steps.size)]
+    proof paths.leads_one_further(is_free, spot_of(inlet), spot, next)
+    spot = next
+  }
+
+  tips = tips_around(dish, spot)
+  Catch { inlet, spot, owner: dish.owner_of(tips[rng.below(tips.size)]) }
+}
+
+// ## Lemmas
+
+proof fn growth_opens_no_way(before: Dish, after: Dish, entry: Entry, owner: Seat, grown: Spot) {
+  require before.cells[grown] is :empty
+  require after.cells == before.cells.with_item_at(grown, Cell.crystal(owner))
+  claim every seat: Seat {
+    if seat != owner and can_reach(after, entry, seat) { can_reach(before, entry, seat) }
+  }
+
+  prove every spot: Spot {
+    if is_adrift(after, spot) { is_adrift(before, spot) }
+  }
+
+  paths.still_leads(adrift(after), adrift(before))
+  prove every seat: Seat, inlet: Inlet, spot: Spot {
+    if seat != owner
+        and lets_in(after, entry, inlet)
+        and can_visit(after, inlet, spot)
+        and after.borders(seat, spot) {
+      can_reach(before, entry, seat)
+    }
+  } by {
+    prove lets_in(before, entry, inlet)
+      and can_visit(before, inlet, spot)
+      and before.borders(seat, spot)
+  }
+}

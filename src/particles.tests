@@ -1,0 +1,33 @@
+import ./samples { grow_along, spot, spots }
+
+test "a walled-in crystal catches nothing" (seed: u64) {
+  var dish = Dish.new(2), rng = random.new(seed)
+  dish.set_baffle(spots("f10 h10 g9 g11"))
+  for _ in 0..3 { _ = release(edit dish, :any_inlet, edit rng) }
+
+  expect dish.size_of(0) == 1 and dish.size_of(1) == 10
+}
+
+test "a particle sticks where it first touches a crystal" (seed: u64) {
+  var dish = Dish.new(2), rng = random.new(seed)
+  grow_along(edit dish, 1, "m9 m8 m7 m6 m5")
+  dish.set_baffle(spots("l1 l2 l3 l4 n2 n3 n4"))
+  expect release(edit dish, :only(1), edit rng)
+    == spots("m4 m3 m2").map(at => Catch { inlet: 1, spot: at, owner: 1 })
+}
+
+test "a release stops when its inlet is covered, and that inlet stays closed" (seed: u64) {
+  var dish = Dish.new(2), rng = random.new(seed)
+  grow_along(edit dish, 1, "m9 m8 m7 m6 m5 m4 m3 m2")
+  expect release(edit dish, :only(1), edit rng) == [Catch { inlet: 1, spot: spot("m1"), owner: 1 }]
+  expect open_inlets(dish, :any_inlet) == [2, 3, 4, 5, 6, 7, 8]
+  expect release(edit dish, :only(1), edit rng) == []
+}
+
+test "a particle that touches two crystals at once may go to either" {
+  var dish = Dish.new(2), rng = random.new(1)
+  grow_along(edit dish, 0, "h10 i10 j10 k10 k9 k8 k7 k6 k5 k4 k3 k2 k1 l1")
+  grow_along(edit dish, 1, "m9 m8 m7 m6 m5 m4 m3 m2")
+  owners = List.filled_by(1000, _ => wander(dish, 1, edit rng).owner)
+  expect 450 < owners.count(owner => owner == 0) < 550
+}
