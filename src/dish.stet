@@ -124,6 +124,14 @@ pub spec fn Dish.borders(self, owner: Seat, spot: Spot) -> Bool {
   any other: Spot { touches(spot, other) and @cells[other] == :crystal(owner) }
 }
 
+// Finds a cell of this crystal that touches the spot.
+pub fn Dish.cell_beside(self, owner: Seat, spot: Spot) -> Spot? {
+  claim (result is not none) == @borders(owner, spot)
+  claim if result is some(cell) { touches(cell, spot) and @cells[cell] == :crystal(owner) }
+
+  grid.neighbors(spot).first_where(other => @cells[other] == :crystal(owner))
+}
+
 fn Dish.check_empty(self, spot: Spot) {
   match @cells[spot] {
     :empty => {}
@@ -140,8 +148,7 @@ pub fn Dish.grow(edit self, owner: Seat, spot: Spot) fails Refusal {
   claim @seeds == old @seeds
 
   @check_empty(spot)
-  parent = grid.neighbors(spot).first_where(other => @cells[other] == :crystal(owner))
-    else fail Refusal.not_by_crystal
+  parent = @cell_beside(owner, spot) else fail Refusal.not_by_crystal
 
   proof growth_stays_rooted(@cells, @seeds, owner, parent, spot)
   proof growth_cuts_nothing_off(@cells, owner, spot)

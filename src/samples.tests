@@ -1,6 +1,8 @@
 // Helpers for tests that set up a dish by naming its spots.
-import ./dish { Dish, Seat }
+import random { Rng }
+import ./dish { Dish, PlayerCount, Seat }
 import ./grid { Spot }
+import ./particles
 
 pub fn spot(name: Str) -> Spot { grid.parse(name) else panic("there's no spot {name}") }
 
@@ -10,3 +12,17 @@ pub fn grow_along(edit dish: Dish, owner: Seat, names: Str) {
 }
 
 pub fn spots(names: Str) -> List<Spot> { names.words().map(name => spot(name)) }
+
+// Returns a dish that's part of the way through a game, with glass strewn at random.
+pub fn cluttered(players: PlayerCount, edit rng: Rng) -> Dish {
+  var dish = Dish.new(players)
+  for _ in 0..rng.below(4) {
+    for _ in 0..rng.below(50) {
+      dish.set_baffle([rng.below(grid.spot_count)]) catch _ {}
+    }
+
+    for _ in 0..rng.below(8) { _ = particles.release(edit dish, :any_inlet, edit rng) }
+  }
+
+  dish
+}
