@@ -1,0 +1,134 @@
+// One game: whose turn it is, what a turn does, and who wins.
+import random { Rng }
+import ./dish { Dish, Inlet, Seat, max_players }
+import ./forecast { Prospect, forecast }
+import ./grid { Spot }
+import ./particles { Catch, Entry }
+
+pub const turn_count = 24  // Two, three or four players all get an equal share of these.
+pub const max_baffle_length = 3
+
+pub type Move = grow(Spot) | baffle(from: Spot, to: Spot) | inlet(Inlet)
+
+pub data Player { name: Text, has_left: Bool = false }
+
+pub type Game {
+  pub readonly dish: Dish,
+  pub readonly players: List<Player>,  // by seat
+  pub readonly turn: Size = 0,         // how many have been played or skipped
+} where 2 <= players.size <= max_players and players.size == dish.seeds.size
+
+// What happened in a turn. `dish` and `prospects` are from after the move and before the release.
+pub data Report { dish: Dish, entry: Entry, prospects: List<Prospect?>, catches: List<Catch> }
+
+pub type Ending = out_of_turns | inlets_covered | others_left
+
+pub table Refusal | message: Str {
+  not_your_turn   | "It isn't your turn."
+  bad_baffle      | "A baffle is 1 to 3 spots in one row or column."
+  inlet_covered   | "A crystal has covered that inlet."
+}
+
+pub fn Game.new(names: [Text]) -> Game {
+  require 2 <= names.size <= max_players
+
+  Game { dish: Dish.new(names.size), players: names.map(name => Player { name }) }
+}
+
+// ## Turns
+
+pub fn Game.ending(self) -> Ending? {
+  if @turn >= turn_count { return :out_of_turns }
+  if particles.open_inlets(@dish, :any_inlet).is_empty() { return :inlets_covered }
+  if @players.count(player => not player.has_left) < 2 { return :others_left }
+  none
+}
+
+// Whose turn it is, or none if the game is over.
+pub fn Game.to_move(self) -> Seat? {
+  if @ending() is none { @turn % @players.size } else { none }
+}
+
+// Makes a move, and then releases the particles.
+pub fn Game.play(edit self, seat: Seat, move: Move, edit rng: Rng) -> Report {
+  // **Nobody moves out of turn, and a refused move changes nothing.**
+  claim if succeeds { (old self).to_move() == seat and @turn > old @turn }
+  claim if fails { identical(self, old self) }
+
+  // Nobody ever loses a cell.
+  claim @dish.keeps_all_of(old @dish)
+
+  // A crystal that's reported to have no chance doesn't grow in the release that follows.
+  claim if succeeds {
+    every other in 0..result.prospects.size {
+      if result.prospects[other] is none { @dish.size_of(other) == result.dish.size_of(other) }
+    }
+  }
+
+  if @to_move() != seat { fail Refusal.not_your_turn }
+  var next = copy @dish
+  entry = make_move(edit next, seat, move)
+  before = copy next
+  prospects = forecast(next, entry)
+  catches = particles.release(edit next, entry, edit rng)
+
+  @dish = next
+  @turn += 1
+  @skip_those_who_left()
+  Report { dish: before, entry, prospects, catches }
+}
+
+// Returns where this turn's particles enter.
+fn make_move(edit board: Dish, seat: Seat, move: Move) -> Entry {
+  claim board.keeps_all_of(old board)
+
+  match move {
+    :grow(spot) => board.grow(seat, spot)
+    :baffle(from, to) => board.set_baffle(pane_between(from, to) else fail Refusal.bad_baffle)
+    :inlet(inlet) => {
+      if not particles.lets_in(board, :any_inlet, inlet) { fail Refusal.inlet_covered }
+      return :only(inlet)
+    }
+  }
+
+  :any_inlet
+}
+
+// The spots of a baffle with these ends, if it's straight and short enough.
+fn pane_between(from: Spot, to: Spot) -> List<Spot>? {
+  is_across = grid.row_of(from) == grid.row_of(to)
+  if not is_across and grid.column_of(from) != grid.column_of(to) { return none }
+
+  stride = if is_across { 1 } else { grid.side }
+  length = (to - from).abs() / stride + 1
+  if length > max_baffle_length { return none }
+  List.filled_by(length, i => min(from, to) + i * stride)
+}
+
+// The player's crystal stays in the dish and goes on catching particles, but it can't win.
+pub fn Game.leave(edit self, seat: Seat) {
+  claim identical(@dish, old @dish)
+
+  @players[seat].has_left = true
+  @skip_those_who_left()
+}
+
+// A skipped turn has no release.
+fn Game.skip_those_who_left(edit self) {
+  claim identical(@dish, old @dish) and @turn >= old @turn
+  claim if @to_move() is some(seat) { not @players[seat].has_left }
+
+  while @to_move() is some(seat) and @players[seat].has_left { @turn += 1 }
+}
+
+// ## The result
+
+// The players who stayed and have the largest crystal. Those who tie share the win.
+pub fn Game.leaders(self) -> List<Seat> {
+  var stayed = List<Seat>()
+  for seat, player in @players {
+    if not player.has_left { stayed.push(seat) }
+  }
+
+  stayed.filter(seat => stayed.all(other => @dish.size_of(other) <= @dish.size_of(seat)))
+}

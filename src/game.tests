@@ -1,0 +1,93 @@
+import ./dish { PlayerCount }
+import ./samples { grow_along, spot, spots }
+
+const names: List<Text> = ["ann", "bob", "cy", "di"]
+
+fn Game.choose_an_inlet(edit self, edit rng: Rng) {
+  seat = @to_move() else panic("the game is over")
+  _ = @play(seat, :inlet(particles.open_inlets(@dish, :any_inlet)[0]), edit rng)
+}
+
+test "a turn is a move and then three particles" {
+  var game = Game.new(names[..2]), rng = random.new(1)
+  expect game.play(1, :inlet(1), edit rng) fails Refusal.not_your_turn
+
+  report = game.play(0, :grow(spot("f10")), edit rng)
+  expect report.dish.size_of(0) == 2 and report.dish.size_of(1) == 1
+  expect game.dish.size_of(0) + game.dish.size_of(1) == 6
+  expect game.to_move() == 1
+}
+
+test "a chosen inlet is used for one release" {
+  var game = Game.new(names[..2]), rng = random.new(1)
+  expect game.play(0, :inlet(7), edit rng).catches.map(caught => caught.inlet) == [7, 7, 7]
+  expect game.play(1, :baffle(spot("j2"), spot("j2")), edit rng).entry == :any_inlet
+}
+
+test "a covered inlet can't be chosen" {
+  var game = Game.new(names[..2]), rng = random.new(1)
+  grow_along(edit game.dish, 1, "m9 m8 m7 m6 m5 m4 m3 m2 m1")
+  expect game.play(0, :inlet(1), edit rng) fails Refusal.inlet_covered
+}
+
+test "a baffle is short and straight, and its ends come in either order" {
+  expect pane_between(spot("d5"), spot("d5")) == spots("d5")
+  expect pane_between(spot("d5"), spot("f5")) == spots("d5 e5 f5")
+  expect pane_between(spot("d7"), spot("d5")) == spots("d5 d6 d7")
+  expect pane_between(spot("d5"), spot(each("g5", "d8", "e6"))) is none
+  expect pane_between(spot("s9"), spot("a10")) is none
+}
+
+test "the turns of a player who left are skipped, and the last one left wins" {
+  var game = Game.new(names[..3]), rng = random.new(1)
+  grow_along(edit game.dish, 0, "j6 j5 j4 j3 i3 h3 g3 f3")
+  game.leave(0)
+  for seat in [1, 2, 1] {
+    expect game.to_move() == seat
+    game.choose_an_inlet(edit rng)
+  }
+
+  game.leave(1)
+  expect game.ending() == :others_left and game.leaders() == [2]
+  expect game.play(2, :inlet(5), edit rng) fails Refusal.not_your_turn
+}
+
+test "the largest crystal leads, and a tie is shared" {
+  var game = Game.new(names[..3])
+  grow_along(edit game.dish, 0, "j6")
+  expect game.leaders() == [0]
+  grow_along(edit game.dish, 2, "f12")
+  expect game.leaders() == [0, 2]
+}
+
+test "a game ends when its last inlet is covered" {
+  var game = Game.new(names[..2]), rng = random.new(1)
+  while not particles.open_inlets(game.dish, :any_inlet).is_empty() {
+    expect game.ending() is none
+    _ = particles.release(edit game.dish, :any_inlet, edit rng)
+  }
+
+  expect game.ending() == :inlets_covered
+}
+
+fn random_move(edit rng: Rng) -> Move {
+  at = rng.below(grid.spot_count - 2)
+  match rng.below(20) {
+    0 => :inlet(rng.between(1, 8))
+    1..=3 => :baffle(at, at + rng.below(3))
+    else => :grow(at)
+  }
+}
+
+test "random games go round in order, and end" (players: PlayerCount, seed: u64) {
+  var game = Game.new(names[..players]), rng = random.new(seed), played = 0
+  while game.to_move() is some(seat) {
+    expect seat == played % players
+    report = game.play(seat, random_move(edit rng), edit rng) catch _ { continue }
+    played += 1
+    expect (report.prospects.sum(prospect => prospect?.chance else 0.0) - 1.0).abs() < 1e-9
+      or report.catches.is_empty()
+  }
+
+  expect played == 24 or game.ending() == :inlets_covered
+}
