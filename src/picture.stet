@@ -1,0 +1,75 @@
+// Draws the dish as text, with each crystal's chance beside it. It fits an 80-column terminal.
+import ./dish { Dish, Seat, inlet_count, spot_of }
+import ./forecast { Prospect, Tip }
+import ./game { Player }
+import ./grid { Spot }
+
+const tips_shown = 3  // for each crystal
+
+const legend: List<Text> = ["A*  one of a's hungriest tips", "1-8 open inlet    # glass"]
+
+pub fn letter(seat: Seat) -> Char { Char(u8('a' + seat)) }
+
+pub fn draw(board: Dish, players: [Player], prospects: [Prospect?]) -> Text {
+  hungriest = prospects.flat_map(prospect => hungriest_tips(prospect).map(tip => tip.spot))
+  var panel = List<Text>()
+  for seat, player in players {
+    panel.append(describe_crystal(board, seat, player, prospects[seat]))
+  }
+
+  panel.extend(legend)
+
+  letters = List.filled_by(grid.side, column => "{grid.column_letter(column)}")
+  var text = "   {letters.join(" ")}\n"
+  for row in 0..grid.side {
+    var line = "{row + 1}".pad_start(2) + " "
+    for column in 0..grid.side {
+      spot = grid.at(column, row)
+      line.add(symbol(board, spot, hungriest.has(spot)))
+    }
+
+    if panel.get(row) is some(remark) { line.add("  {remark}") }
+    text.add("{line.trim_end()}\n")
+  }
+
+  text
+}
+
+fn hungriest_tips(prospect: Prospect?) -> List<Tip> {
+  if prospect is some(known) { copy known.tips.first_items(tips_shown) } else { [] }
+}
+
+// Each spot takes two characters, which makes the dish look round.
+fn symbol(board: Dish, spot: Spot, is_hungry: Bool) -> Text {
+  match board.cells[spot] {
+    :outside => "  "
+    :glass => "# "
+    :crystal(owner) if is_hungry => "{letter(owner).upper_ascii()}*"
+    :crystal(owner) => "{letter(owner)} "
+    :empty => {
+      for inlet in 1..=inlet_count {
+        if spot_of(inlet) == spot { return "{inlet} " }
+      }
+
+      ". "
+    }
+  }
+}
+
+fn describe_crystal(board: Dish, seat: Seat, player: Player, prospect: Prospect?) -> List<Text> {
+  size = board.size_of(seat).with_noun("cell", "cells")
+  tips = hungriest_tips(prospect).map(tip => "{grid.name(tip.spot)} {percent(tip.chance)}")
+  [
+    "{letter(seat)}: {player.name}{if player.has_left { " (left)" } else { "" }}, {size}",
+    if prospect is some(known) { "   {percent(known.chance)} chance" } else { "   no chance" },
+    if tips.is_empty() { "" } else { "   tips {tips.join(", ")}" },
+    "",
+  ]
+}
+
+// A small chance isn't rounded to nothing, nor a large one to a certainty.
+fn percent(chance: F64) -> Text {
+  if chance < 0.01 { return "<1%" }
+  if 0.99 < chance < 1.0 - 1e-12 { return ">99%" }
+  "{(chance * 100.0).to_fixed(0)}%"
+}
