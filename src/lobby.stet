@@ -1,10 +1,13 @@
 // The state that all connections share: who is in which room, and what each has yet to be sent.
 // A change runs on a draft, so one that's refused or that panics leaves everything as it was.
+import random
 import shared_state { SharedState, Table, Tx, Visitor }
 import tasks
+import ./dish { Seat, max_players }
+import ./game { Game, Move }
+import ./narration
 import ./protocol { Command, Name }
 
-const max_players = 4
 const max_outbox_size = 128 << 10  // A client that falls further behind is disconnected.
 
 pub const output_added = tasks.Notify.new()
@@ -19,8 +22,8 @@ pub data Outbox { text: Text = "", is_last: Bool = false }
 data Client { outbox: Outbox = Outbox {}, room: Name? = none }
 data Member { client: ClientId, name: Name }
 
-// A room exists only while it has members.
-data Room { members: List<Member> = [] }
+// A room exists only while it has members, and has a game only until that's over.
+data Room { members: List<Member> = [], game: Game? = none }
 
 pub type Lobby {
   clients: Table<ClientId, Client> = Table(),
@@ -32,6 +35,10 @@ pub table Refusal | message: Str {
   already_in_room | "You're already in a room."
   room_full       | "That room is full."
   name_taken      | "Someone in that room has that name."
+  not_in_room     | "Join a room first: join ROOM NAME"
+  too_few_players | "A game needs at least two players."
+  game_under_way  | "That room's game has already started."
+  no_game         | "No game is under way. Type start to begin one."
 }
 
 fn Lobby.visit_tables(edit self, edit visitor: Visitor) {
@@ -76,15 +83,20 @@ fn Lobby.tell_room(edit self, edit tx: Tx, room: Name, text: Str) {
 
 // ## Commands
 
-pub fn Lobby.run(edit self, edit tx: Tx, id: ClientId, command: Command) fails Refusal {
+pub fn Lobby.run(edit self, edit tx: Tx, id: ClientId, command: Command) {
   match command {
     :join(room, player) => @join(edit tx, id, room, player)
+    :start => @start(edit tx, @room_of(id))
+    :play(move) => @play(edit tx, id, move)
   }
 }
+
+fn Lobby.room_of(self, id: ClientId) -> Name { @clients.at(id).room else fail Refusal.not_in_room }
 
 fn Lobby.join(edit self, edit tx: Tx, id: ClientId, room_name: Name, name: Name) {
   if @clients.at(id).room is not none { fail Refusal.already_in_room }
   edit room = @rooms.get_or_insert(room_name, Room {})
+  if room.game is not none { fail Refusal.game_under_way }
   if room.members.size >= max_players { fail Refusal.room_full }
   if room.members.any(member => member.name == name) { fail Refusal.name_taken }
 
@@ -99,7 +111,56 @@ fn Lobby.leave(edit self, edit tx: Tx, id: ClientId) {
   edit room = @rooms.at_to_edit(room_name)
   member = room.members.remove(room.position_of(id))
   if room.members.is_empty() { return @rooms.remove(room_name) }
+  if edit room.game is some(running) { running.leave(seat_of(running, member)) }
+
   @tell_room(edit tx, room_name, "{member.name} leaves.\n")
+  @show_position(edit tx, room_name)
+}
+
+// ## Games
+
+fn Lobby.start(edit self, edit tx: Tx, room_name: Name) {
+  edit room = @rooms.at_to_edit(room_name)
+  if room.game is not none { fail Refusal.game_under_way }
+  if room.members.size < 2 { fail Refusal.too_few_players }
+
+  room.game = Game.new(room.members.map(member => member.name))
+  news = "The game begins. The order of play is {room.roster()}.\n"
+  room.members.push(room.members.remove(0))  // Someone else goes first next time.
+  @tell_room(edit tx, room_name, news)
+  @show_position(edit tx, room_name)
+}
+
+fn Lobby.play(edit self, edit tx: Tx, id: ClientId, move: Move) {
+  room_name = @room_of(id)
+  edit room = @rooms.at_to_edit(room_name)
+  member = room.members[room.position_of(id)]
+  edit running = room.game else fail Refusal.no_game
+  seat = seat_of(running, member)
+
+  // Each release gets a fresh seed, so watching earlier ones doesn't help to predict it.
+  var rng = random.new(Random.bytes(8).load_le64(0))
+  report = running.play(seat, move, edit rng)
+  news = narration.turn(running, seat, move, report)
+  @tell_room(edit tx, room_name, news)
+  @show_position(edit tx, room_name)
+}
+
+// Tells each player where the game stands, and clears it away if it's over.
+fn Lobby.show_position(edit self, edit tx: Tx, room_name: Name) {
+  room = copy @rooms.at(room_name)
+  running = room.game else return
+  position = narration.position(running, :any_inlet)
+  for member in room.members {
+    @tell(edit tx, member.client, position + narration.prompt(running, seat_of(running, member)))
+  }
+
+  if running.ending() is not none { @rooms.at_to_edit(room_name).game = none }
+}
+
+fn seat_of(running: Game, member: Member) -> Seat {
+  running.players.find_where(player => player.name == member.name)
+    else panic("nobody joins a room during its game")
 }
 
 fn Room.position_of(self, id: ClientId) -> Size {

@@ -51,6 +51,122 @@ test "of five who join at once, four get in" with scenarios {
   })
 }
 
+// ## Games
+
+fn begin_game(room: Str, players: [Str]) {
+  gather(room, players)
+  _ = send(players[0], "start\n")
+  for player in players { _ = receive(player) }
+}
+
+fn last_line(text: Str) -> Text { text.lines().last() else "" }
+
+// The number of an inlet that the last map in this text shows as open, if there is one.
+fn open_inlet(text: Str) -> Text? {
+  map = text.split_text("   a b c d e f").list().last() else ""
+  for row in map.lines()[1..20] {
+    if row.first_bytes(41)[3..].words().first_where(word => word.to_int() is not none)
+        is some(word) {
+      return word
+    }
+  }
+
+  none
+}
+
+test "a game needs a room and two players, and can't be joined once it starts" with scenarios {
+  with_server(() => {
+    expect send("ann", "start\n").ends_with("Refused: Join a room first: join ROOM NAME\n")
+    gather("lab", ["ann"])
+    expect send("ann", "start\n") == "Refused: A game needs at least two players.\n"
+    expect send("ann", "grow f10\n").starts_with("Refused: No game is under way.")
+
+    gather("lab", ["bob"])
+    expect last_line(send("bob", "start\n")) == "Waiting for ann."
+    expect last_line(receive("ann")).starts_with("Your turn, ann (a):")
+    expect send("bob", "start\n") == "Refused: That room's game has already started.\n"
+    expect send("cy", "join lab cy\n").ends_with("Refused: That room's game has already started.\n")
+  })
+}
+
+test "everyone sees the forecast before the release, and the new dish after it" with scenarios {
+  with_server(() => {
+    begin_game("lab", ["ann", "bob"])
+    mine = send("ann", "inlet 7\n").lines()
+    theirs = receive("bob").lines()
+
+    expect mine[1..3]
+      == ["ann chooses inlet 7.", "Before the release, the chances from inlet 7 are:"]
+    expect mine[4].ends_with("a: ann, 1 cell") and mine[5].ends_with(" 79% chance")
+    expect mine[23..26].all(line => line.starts_with("A particle from inlet 7 sticks to "))
+    expect mine[27] == "Turn 2 of 24. The chances from any open inlet are:"
+    expect mine[..48] == theirs[..48]
+    expect mine[48..] == ["Waiting for bob."] and theirs[48].starts_with("Your turn, bob (b):")
+  })
+}
+
+test "a refused move is told only to its player, who keeps the turn" with scenarios {
+  with_server(() => {
+    begin_game("lab", ["ann", "bob"])
+    expect send("bob", "grow n10\n") == "Refused: It isn't your turn.\n"
+    expect send("ann", "grow n10\n")
+      == "Refused: A new cell has to share a side with your crystal.\n"
+    expect send("ann", "baffle l1 l3\nbaffle l1 m2\n").contains("Refused: It isn't your turn.")
+    _ = receive("bob")
+
+    expect send("bob", "baffle m2\n")
+      == "Refused: That baffle would cut an inlet off from every crystal.\n"
+    expect receive("ann") == ""
+    expect send("bob", "baffle c4\n").starts_with("\nbob sets a baffle at c4.\n")
+  })
+}
+
+test "when everyone moves at once, the turns still go in order" with scenarios {
+  with_server(() => {
+    players = ["ann", "bob", "cy"]
+    begin_game("lab", players)
+    replies = simulate(only: [], () => tasks.map(players, player => send(player, "inlet 1\n")))
+
+    movers = replies[0].lines().filter_map(line => line.strip_suffix(" chooses inlet 1."))
+    expect movers.size >= 1 and movers == players[..movers.size]
+  })
+}
+
+test "a game is played to its end, and someone else opens the next" with scenarios {
+  with_server(() => {
+    players = ["ann", "bob"]
+    begin_game("lab", players)
+    var seen = send("ann", "grow f10\n"), turns = 1
+    while not seen.contains("Game over: ") {
+      player = players[turns % 2]
+      _ = receive(player)
+      seen = send(player, "inlet {open_inlet(seen) else panic("the game should be over")}\n")
+      turns += 1
+    }
+
+    expect seen.contains(
+      if turns == 24 { "that was the last turn" } else { "every inlet is covered" }
+    )
+    expect seen.ends_with("Type start to play again.\n")
+    expect send("ann", "start\n").contains("The order of play is bob, ann.")
+  })
+}
+
+test "a game goes on without a player who disconnects, until one is left" with scenarios {
+  with_server(() => {
+    begin_game("lab", ["ann", "bob", "cy"])
+    close("ann")
+    news = receive("bob")
+    expect news.starts_with("ann leaves.\n") and news.contains("a: ann (left), 1 cell")
+    expect last_line(news).starts_with("Your turn, bob (b):")
+
+    close("bob")
+    expect receive("cy").ends_with(
+      "Game over: everyone else has left.\ncy wins with 1 cell. Type start to play again.\n"
+    )
+  })
+}
+
 // ## Connections
 
 test "a blank, mistyped or overlong line leaves the connection open" with scenarios {

@@ -3,6 +3,8 @@ import net
 import shared_state
 import tasks
 import server/listener
+import ./dish
+import ./game
 import ./lobby { ClientId, Shared }
 import ./protocol
 
@@ -52,7 +54,11 @@ pub fn handle_connection(edit connection: listener.Connection) {
 fn run_line(id: ClientId, line: [u8]) {
   command = protocol.parse(line) catch mistyped { return refuse(id, mistyped.hint) }
   shared_state.change(Shared, (state, tx) => state.run(edit tx, id, command)) catch refusal {
-    refuse(id, refusal.message)
+    refuse(id, match refusal {
+      lobby.Refusal(reason) => reason.message
+      game.Refusal(reason) => reason.message
+      dish.Refusal(reason) => reason.message
+    })
   }
 }
 

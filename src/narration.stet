@@ -1,0 +1,74 @@
+// Puts a game's events into words.
+import ./dish { Seat }
+import ./forecast { forecast }
+import ./game { Game, Move, Report, turn_count }
+import ./grid
+import ./particles { Entry }
+import ./picture
+
+// The move, the forecast that was made for its release, and where each particle ended.
+pub fn turn(game: Game, seat: Seat, move: Move, report: Report) -> Text {
+  var text = "\n{game.players[seat].name} {describe_move(move)}.\n"
+  if report.catches.is_empty() { return text + "That covers the last inlet.\n" }
+
+  text.add("Before the release, the chances from {describe_entry(report.entry)} are:\n")
+  text.add(picture.draw(report.dish, game.players, report.prospects))
+  for caught in report.catches {
+    owner = game.players[caught.owner].name
+    text.add("A particle from inlet {caught.inlet} sticks to {owner} at {grid.name(caught.spot)}")
+    text.add(
+      if caught.spot == dish.spot_of(caught.inlet) { ", and covers the inlet.\n" } else { ".\n" }
+    )
+  }
+
+  text
+}
+
+fn describe_move(move: Move) -> Text {
+  match move {
+    :grow(spot) => "adds a cell at {grid.name(spot)}"
+    :baffle(from, to) if from == to => "sets a baffle at {grid.name(from)}"
+    :baffle(from, to) => "sets a baffle from {grid.name(from)} to {grid.name(to)}"
+    :inlet(inlet) => "chooses inlet {inlet}"
+  }
+}
+
+fn describe_entry(entry: Entry) -> Text {
+  match entry {
+    :any_inlet => "any open inlet"
+    :only(inlet) => "inlet {inlet}"
+  }
+}
+
+// The dish as it stands, for players to plan by.
+pub fn position(game: Game, entry: Entry) -> Text {
+  heading = if game.ending() is not none {
+    "The final dish:"
+  } else {
+    "Turn {game.turn + 1} of {turn_count}. The chances from {describe_entry(entry)} are:"
+  }
+
+  "\n{heading}\n{picture.draw(game.dish, game.players, forecast(game.dish, entry))}"
+}
+
+// What this player is waiting for, or how the game came out.
+pub fn prompt(game: Game, reader: Seat) -> Text {
+  seat = game.to_move() else return result(game)
+  name = game.players[seat].name
+  if seat != reader { return "Waiting for {name}.\n" }
+  "Your turn, {name} ({picture.letter(seat)}): grow SPOT, baffle SPOT SPOT or inlet NUMBER.\n"
+}
+
+fn result(game: Game) -> Text {
+  reason = match game.ending() else panic("the game is over") {
+    :out_of_turns => "that was the last turn"
+    :inlets_covered => "every inlet is covered"
+    :others_left => "everyone else has left"
+  }
+
+  leaders = game.leaders()
+  names = leaders.map(seat => game.players[seat].name).join(" and ")
+  size = game.dish.size_of(leaders[0]).with_noun("cell", "cells")
+  outcome = if leaders.size == 1 { "wins with {size}" } else { "share the win, with {size} each" }
+  "Game over: {reason}.\n{names} {outcome}. Type start to play again.\n"
+}
