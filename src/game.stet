@@ -86,12 +86,16 @@ fn make_move(edit board: Dish, seat: Seat, move: Move) -> Entry {
     :grow(spot) => board.grow(seat, spot)
     :baffle(from, to) => board.set_baffle(pane_between(from, to) else fail Refusal.bad_baffle)
     :inlet(inlet) => {
-      if not particles.lets_in(board, :any_inlet, inlet) { fail Refusal.inlet_covered }
+      check_open(board, inlet)
       return :only(inlet)
     }
   }
 
   :any_inlet
+}
+
+pub fn check_open(board: Dish, inlet: Inlet) {
+  if not particles.lets_in(board, :any_inlet, inlet) { fail Refusal.inlet_covered }
 }
 
 // The spots of a baffle with these ends, if it's straight and short enough.

@@ -6,8 +6,10 @@ import tasks
 import ./dish { Seat, max_players }
 import ./game { Game, Move }
 import ./narration
+import ./particles { Entry }
 import ./protocol { Command, Name }
 
+const max_rooms_listed = 50
 const max_outbox_size = 128 << 10  // A client that falls further behind is disconnected.
 
 pub const output_added = tasks.Notify.new()
@@ -85,13 +87,40 @@ fn Lobby.tell_room(edit self, edit tx: Tx, room: Name, text: Str) {
 
 pub fn Lobby.run(edit self, edit tx: Tx, id: ClientId, command: Command) {
   match command {
+    :help => @tell(edit tx, id, protocol.help)
+    :rooms => @tell(edit tx, id, @list_rooms())
     :join(room, player) => @join(edit tx, id, room, player)
     :start => @start(edit tx, @room_of(id))
+    :look(entry) => @tell(edit tx, id, @look(id, entry))
     :play(move) => @play(edit tx, id, move)
+    :leave => {
+      room_name = @room_of(id)
+      @leave(edit tx, id)
+      @tell(edit tx, id, "You leave {room_name}.\n")
+    }
+    :quit => {
+      @tell(edit tx, id, "Goodbye.\n")
+      @clients.at_to_edit(id).outbox.is_last = true
+    }
   }
 }
 
 fn Lobby.room_of(self, id: ClientId) -> Name { @clients.at(id).room else fail Refusal.not_in_room }
+
+fn Lobby.list_rooms(self) -> Text {
+  open = @rooms.keys_where((_, room) => room.game is none and room.members.size < max_players)
+  if open.is_empty() {
+    return "No room is waiting for players. To open one: join ROOM NAME\n"
+  }
+
+  var text = ""
+  for name in open.sorted().first_items(max_rooms_listed) {
+    text.add("{name}: {@rooms.at(name).roster()}\n")
+  }
+
+  if open.size > max_rooms_listed { text.add("and {open.size - max_rooms_listed} more\n") }
+  text
+}
 
 fn Lobby.join(edit self, edit tx: Tx, id: ClientId, room_name: Name, name: Name) {
   if @clients.at(id).room is not none { fail Refusal.already_in_room }
@@ -102,8 +131,14 @@ fn Lobby.join(edit self, edit tx: Tx, id: ClientId, room_name: Name, name: Name)
 
   room.members.push(Member { client: id, name })
   news = "{name} joins {room_name}. Here now: {room.roster()}.\n"
+  advice = if room.members.size < 2 {
+    "Wait for another player.\n"
+  } else {
+    "Type start to begin.\n"
+  }
+
   @clients.at_to_edit(id).room = room_name
-  @tell_room(edit tx, room_name, news)
+  @tell_room(edit tx, room_name, news + advice)
 }
 
 fn Lobby.leave(edit self, edit tx: Tx, id: ClientId) {
@@ -129,6 +164,15 @@ fn Lobby.start(edit self, edit tx: Tx, room_name: Name) {
   room.members.push(room.members.remove(0))  // Someone else goes first next time.
   @tell_room(edit tx, room_name, news)
   @show_position(edit tx, room_name)
+}
+
+fn Lobby.look(self, id: ClientId, entry: Entry) -> Text {
+  room = @rooms.at(@room_of(id))
+  running = room.game else fail Refusal.no_game
+  if entry is :only(inlet) { game.check_open(running.dish, inlet) }
+
+  seat = seat_of(running, room.members[room.position_of(id)])
+  narration.position(running, entry) + narration.prompt(running, seat)
 }
 
 fn Lobby.play(edit self, edit tx: Tx, id: ClientId, move: Move) {

@@ -25,11 +25,12 @@ fn gather(room: Str, players: [Str]) {
 test "a room hears who comes and goes, and other rooms don't" with scenarios {
   with_server(() => {
     expect receive("ann").starts_with("Welcome to Copper in a Dish.")
-    expect send("ann", "join lab ann\r\n") == "ann joins lab. Here now: ann.\n"
+    expect send("ann", "join lab ann\r\n")
+      == "ann joins lab. Here now: ann.\nWait for another player.\n"
     gather("attic", ["cy"])
 
     _ = send("bob", "join lab bob\n")
-    expect receive("ann") == "bob joins lab. Here now: ann, bob.\n"
+    expect receive("ann") == "bob joins lab. Here now: ann, bob.\nType start to begin.\n"
     close("bob")
     expect receive("ann") == "bob leaves.\n"
     expect receive("cy") == ""
@@ -48,6 +49,20 @@ test "of five who join at once, four get in" with scenarios {
   with_server(() => {
     replies = simulate(only: [], () => tasks.map_index(5, i => send("p{i}", "join lab p{i}\n")))
     expect replies.count(reply => reply.ends_with("Refused: That room is full.\n")) == 1
+  })
+}
+
+test "the list has the rooms that can be joined, and an empty room is gone" with scenarios {
+  with_server(() => {
+    begin_game("busy", ["ann", "bob"])
+    gather("lab", ["cy", "di"])
+    gather("attic", ["ed"])
+    gather("full", ["p1", "p2", "p3", "p4"])
+    expect send("ann", "rooms\n") == "attic: ed\nlab: cy, di\n"
+
+    expect send("ed", "leave\nrooms\n") == "You leave attic.\nlab: cy, di\n"
+    expect send("ed", "leave\n").starts_with("Refused: Join a room first")
+    expect send("ed", "join lab ed\n").starts_with("ed joins lab. Here now: cy, di, ed.")
   })
 }
 
@@ -102,6 +117,28 @@ test "everyone sees the forecast before the release, and the new dish after it" 
     expect mine[27] == "Turn 2 of 24. The chances from any open inlet are:"
     expect mine[..48] == theirs[..48]
     expect mine[48..] == ["Waiting for bob."] and theirs[48].starts_with("Your turn, bob (b):")
+  })
+}
+
+test "a player can look at any open inlet's chances, without using a turn" with scenarios {
+  with_server(() => {
+    begin_game("lab", ["ann", "bob"])
+    expect send("bob", "look\n").count(" 50% chance") == 2
+
+    preview = send("ann", "look 7\n")
+    expect preview.starts_with("\nTurn 1 of 24. The chances from inlet 7 are:\n")
+    expect last_line(preview).starts_with("Your turn")
+    expect receive("bob") == ""
+    expect send("ann", "inlet 7\n").lines()[3..23] == preview.lines()[2..22]
+  })
+}
+
+test "a player who leaves a game can't come back to it" with scenarios {
+  with_server(() => {
+    begin_game("lab", ["ann", "bob", "cy"])
+    expect send("bob", "leave\njoin lab bob\n")
+      == "You leave lab.\nRefused: That room's game has already started.\n"
+    expect last_line(send("ann", "inlet 1\n")) == "Waiting for cy."
   })
 }
 
@@ -176,6 +213,29 @@ test "a blank, mistyped or overlong line leaves the connection open" with scenar
     expect send("ann", "hello\n").starts_with("Refused: That isn't a command.")
     expect send("ann", "{"x".repeat(5000)}\njoin lab ann\n")
       == "Refused: That line is too long.\nRefused: You're already in a room.\n"
+  })
+}
+
+test "help fits a terminal, and quit closes the connection" with scenarios {
+  with_server(() => {
+    gather("lab", ["ann", "bob"])
+    help = send("ann", "help\n").lines()
+    expect 10 < help.size < 24 and help.all(line => line.size <= 80)
+
+    reply = write_bytes("ann", "quit\nstart\n", 1s)
+    expect reply.bytes() == "Goodbye.\n" and reply.is_closed()
+    expect receive("bob") == "ann leaves.\n"
+  })
+}
+
+test "a client that stops reading holds nobody up, and is dropped" with scenarios {
+  with_server(() => {
+    begin_game("lab", ["ann", "bob"])
+    _ = write_bytes("bob", "look\n".repeat(2000), 0s)
+    expect send("ann", "grow f10\n").starts_with("\nann adds a cell at f10.\n")
+
+    wait(2m)
+    expect receive("ann").contains("Game over: everyone else has left.")
   })
 }
 

@@ -2,12 +2,45 @@
 import ./dish { Inlet }
 import ./game { Move }
 import ./grid { Spot }
+import ./particles { Entry }
 
 // The name of a player or a room. Others see it, so it can't hold anything that a terminal obeys.
 pub type Name = Text
   where 1 <= it.size <= 12 and it.bytes.all(byte => byte is 'a'..='z' | '0'..='9')
 
-pub type Command = join(room: Name, player: Name) | start | play(Move)
+pub type Command =
+  | help
+  | rooms
+  | join(room: Name, player: Name)
+  | start
+  | look(Entry)
+  | play(Move)
+  | leave
+  | quit
+
+pub const help = """
+  Grow the largest crystal in 24 turns. After each move, 3 particles enter at the
+  rim and wander until they touch the side of a crystal, which then gains a cell.
+  Long branches catch the most, and starve short ones. The map shows who is likely
+  to catch the next particle, and at which tips.
+
+    rooms            list the rooms that are waiting for players
+    join ROOM NAME   enter a room, or open a new one
+    start            begin a game for the 2 to 4 players in your room
+    look             show the map again
+    look 3           show the chances if particles entered only at inlet 3
+    leave            give up your place, and any game that you're in
+    quit             disconnect
+
+  On your turn, make one move:
+    grow f10         add a cell beside your crystal, in column f and row 10
+    baffle c4 c6     set 1 to 3 spots of glass, in a row or a column
+    inlet 3          send this turn's particles in at inlet 3, and not at random
+
+  A crystal that covers an inlet closes it. Glass may never cut an inlet off from
+  every crystal.
+
+  """
 
 // Why a line isn't a command. The hint never quotes the line.
 pub data Mistyped { hint: Text }
@@ -16,13 +49,19 @@ pub data Mistyped { hint: Text }
 pub fn parse(line: [u8]) -> Command fails Mistyped {
   text = line.utf8_lossy().lower_ascii()
   match text.words().list() {
+    ["help"] => :help
+    ["rooms"] => :rooms
     ["join", room, player] => :join(parse_name(room), parse_name(player))
     ["start"] => :start
+    ["look"] => :look(:any_inlet)
+    ["look", number] => :look(:only(parse_inlet(number)))
     ["grow", spot] => :play(:grow(parse_spot(spot)))
     ["baffle", spot] => :play(:baffle(parse_spot(spot), parse_spot(spot)))
     ["baffle", from, to] => :play(:baffle(parse_spot(from), parse_spot(to)))
     ["inlet", number] => :play(:inlet(parse_inlet(number)))
-    else => fail Mistyped { hint: "That isn't a command." }
+    ["leave"] => :leave
+    ["quit"] => :quit
+    else => fail Mistyped { hint: "That isn't a command. Type help for the list." }
   }
 }
 

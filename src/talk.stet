@@ -10,7 +10,7 @@ import ./protocol
 
 const max_line_size = 256
 
-const welcome = "Welcome to Copper in a Dish. To play, type: join ROOM NAME\n"
+const welcome = "Welcome to Copper in a Dish. Type help, or to play: join ROOM NAME\n"
 
 pub const options: listener.Options = listener.Options {
   shutdown_timeout: 4s,
