@@ -65,6 +65,10 @@ pub fn Lobby.disconnect(edit self, edit tx: Tx, id: ClientId) {
   @clients.remove(id)
 }
 
+pub fn Lobby.is_playing(self, id: ClientId) -> Bool {
+  @clients.at(id).room is some(room) and @rooms.at(room).game is not none
+}
+
 pub fn Lobby.has_output(self, id: ClientId) -> Bool { not @clients.at(id).outbox.text.is_empty() }
 
 pub fn Lobby.take_outbox(edit self, id: ClientId) -> Outbox {

@@ -251,6 +251,14 @@ test "a client that's silent for an hour loses its place" with scenarios {
   })
 }
 
+test "a player in a game can be silent for any time" with scenarios {
+  with_server(() => {
+    begin_game("lab", ["ann", "bob"])
+    wait(3h)
+    expect last_line(send("ann", "grow f10\n")) == "Waiting for bob."
+  })
+}
+
 test "a shutdown says goodbye, and doesn't wait for an idle client" with scenarios {
   with_server(() => {
     gather("lab", ["ann"])

@@ -9,12 +9,13 @@ import ./lobby { ClientId, Shared }
 import ./protocol
 
 const max_line_size = 256
+const idle_timeout = 1h
 
 const welcome = "Welcome to Copper in a Dish. Type help, or to play: join ROOM NAME\n"
 
 pub const options: listener.Options = listener.Options {
   shutdown_timeout: 4s,
-  idle_timeout: 1h,  // People take their time, and a player may have to wait for three others.
+  idle_timeout,
   memory_per_connection: 256 << 10,
   limits: tasks.Limits { cpu: :per_slice(10s), memory: 4 << 20 },
 }
@@ -35,6 +36,9 @@ pub fn handle_connection(edit connection: listener.Connection) {
     connection.send(outbox.text)
     if outbox.is_last { return }
 
+    // Nobody should lose a game by waiting for a slow opponent. TCP keepalive drops a dead client.
+    is_playing = shared_state.read(Shared, state => state.is_playing(id))
+    connection.idle_timeout = if is_playing { forever } else { idle_timeout }
     connection.mark_idle()
     line = connection.read_line_or(
       max_line_size,
