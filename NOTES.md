@@ -15,3 +15,19 @@ SPEC.md is a short brief, so these were decided without asking.
 4. The chances that I'm shown are the ones that the next particle really has.
 5. Nobody moves out of turn, and a move that's refused changes nothing and costs me nothing.
 6. A player who disconnects or stops reading can't hold up the server, or anyone in another game.
+
+## Other rules
+- The chances are for the first particle of a release, since each particle changes the dish for the next.
+- A particle steps up, down, left or right, with the same chance for each empty spot beside it.
+- If a chosen inlet is covered partway through a release, the rest of its particles don't enter. Sending them in elsewhere could feed a crystal that was shown with no chance.
+- A covered inlet can't be chosen, and a baffle can't be set on an inlet.
+- A baffle may wall a crystal in, as long as every inlet still leads to some crystal. Glass is never removed.
+- A chance under 1% is shown as `<1%`, and never as none. The map marks each crystal's three hungriest tips.
+- Players move in the order that they joined. In a room's next game, the one who went first goes last.
+- Anyone in a room can start its game, and nobody can join until that's over.
+- A player who leaves or disconnects can't return to that game or win it. Their crystal stays and still catches particles, and their turns pass with no release. The last player left wins.
+- Players who tie for the largest crystal share the win.
+- There's no clock on a turn. A client that isn't in a game is disconnected once it has been silent for an hour.
+- A client is disconnected if it falls 128 KiB behind, or takes none of its waiting output for a minute.
+- A name is 1 to 12 letters or digits, and a line is at most 256 bytes. Case doesn't matter. A line that's refused doesn't end the connection.
+- `rooms` lists the first 50 rooms that can be joined, by name, and counts the rest.
