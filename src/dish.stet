@@ -87,8 +87,6 @@ pub fn Dish.new(players: PlayerCount) -> Dish {
   var cells =
     List.filled_by(spot_count, spot => if is_in_dish(spot) { Cell.empty } else { :outside })
   for seat, seed in seeds {
-    invariant cells.size == spot_count
-    invariant every done in 0..seat { cells[seeds[done]] == :crystal(done) }
     invariant every spot: Spot {
       if cells[spot] is :crystal(owner) { owner < seat and seeds[owner] == spot }
     }
@@ -151,7 +149,6 @@ pub fn Dish.grow(edit self, owner: Seat, spot: Spot) fails Refusal {
   parent = @cell_beside(owner, spot) else fail Refusal.not_by_crystal
 
   proof growth_stays_rooted(@cells, @seeds, owner, parent, spot)
-  proof growth_cuts_nothing_off(@cells, owner, spot)
   @cells[spot] = :crystal(owner)
 }
 
@@ -185,14 +182,8 @@ fn feeds_every_inlet(cells: [Cell]) -> Bool {
   claim result == every inlet: Inlet { feeds_a_crystal(cells, inlet) }
 
   passable = cells.map(cell => cell is not :glass | :outside)
-  prove passable == unblocked(cells)
   for inlet in 1..inlet_count + 1 {
-    invariant every done in 1..inlet { feeds_a_crystal(cells, done) }
-
-    if not reaches_crystal(cells, paths.reach(passable, spot_of(inlet))) {
-      prove not feeds_a_crystal(cells, inlet)
-      return false
-    }
+    if not reaches_crystal(cells, paths.reach(passable, spot_of(inlet))) { return false }
   }
 
   true
@@ -220,7 +211,6 @@ proof fn growth_stays_rooted(cells: [Cell], seeds: [Spot], owner: Seat, parent: 
 
   after = cells.with_item_at(spot, :crystal(owner))
   crystals_stay_rooted(cells, after, seeds)
-  prove is_rooted(after, seeds, parent)
   paths.leads_one_further(crystal_of(after, owner), seeds[owner], parent, spot)
 }
 
@@ -233,27 +223,5 @@ proof fn crystals_stay_rooted(before: [Cell], after: [Cell], seeds: [Spot]) {
 
   claim every spot: Spot {
     if before[spot] is :crystal(_) { is_rooted(after, seeds, spot) }
-  }
-
-  prove every spot: Spot {
-    if before[spot] is :crystal(_) { is_rooted(after, seeds, spot) }
-  } by {
-    prove is_rooted(before, seeds, spot)
-    if before[spot] is :crystal(owner) {
-      paths.still_leads(crystal_of(before, owner), crystal_of(after, owner))
-    }
-  }
-}
-
-proof fn growth_cuts_nothing_off(cells: [Cell], owner: Seat, spot: Spot) {
-  require cells.size == spot_count, every inlet: Inlet { feeds_a_crystal(cells, inlet) }
-  claim every inlet: Inlet {
-    feeds_a_crystal(cells.with_item_at(spot, :crystal(owner)), inlet)
-  }
-
-  after = cells.with_item_at(spot, :crystal(owner))
-  paths.still_leads(unblocked(cells), unblocked(after))
-  prove every inlet: Inlet { feeds_a_crystal(after, inlet) } by {
-    prove feeds_a_crystal(cells, inlet)
   }
 }

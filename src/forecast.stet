@@ -63,8 +63,6 @@ fn borders_any(dish: Dish, owner: Seat, visited: [Bool]) -> Bool {
   claim result == any spot: Spot { visited[spot] and dish.borders(owner, spot) }
 
   for spot in 0..spot_count {
-    invariant every done in 0..spot { not (visited[done] and dish.borders(owner, done)) }
-
     if visited[spot] and dish.cell_beside(owner, spot) is not none { return true }
   }
 

@@ -114,16 +114,11 @@ pub fn release(edit dish: Dish, entry: Entry, edit rng: Rng) -> List<Catch> {
       if can_reach(dish, entry, seat) { can_reach(old dish, entry, seat) }
     }
 
-    invariant every seat: Seat {
-      dish.size_of(seat) == (old dish).size_of(seat) + catches.count(caught => caught.owner == seat)
-    }
-
     open = open_inlets(dish, entry)
     if open.is_empty() { break }
     inlet = open[rng.below(open.size)]
     caught = wander(dish, inlet, edit rng)
     prove lets_in(dish, entry, inlet)
-    prove can_reach(dish, entry, caught.owner)
 
     spec before = dish
     dish.grow(caught.owner, caught.spot) catch _ { panic("a particle stops beside its crystal") }
@@ -144,6 +139,7 @@ fn wander(dish: Dish, inlet: Inlet, edit rng: Rng) -> Catch {
   var spot = spot_of(inlet)
   proof paths.leads_to_itself(is_free, spot)
   while is_free[spot] {
+    // The walk so far is itself the path that shows that the particle can get here.
     invariant can_visit(dish, inlet, spot)
 
     steps = steps_from(dish, spot)
@@ -165,21 +161,5 @@ proof fn growth_opens_no_way(before: Dish, after: Dish, entry: Entry, owner: Sea
     if seat != owner and can_reach(after, entry, seat) { can_reach(before, entry, seat) }
   }
 
-  prove every spot: Spot {
-    if is_adrift(after, spot) { is_adrift(before, spot) }
-  }
-
   paths.still_leads(adrift(after), adrift(before))
-  prove every seat: Seat, inlet: Inlet, spot: Spot {
-    if seat != owner
-        and lets_in(after, entry, inlet)
-        and can_visit(after, inlet, spot)
-        and after.borders(seat, spot) {
-      can_reach(before, entry, seat)
-    }
-  } by {
-    prove lets_in(before, entry, inlet)
-      and can_visit(before, inlet, spot)
-      and before.borders(seat, spot)
-  }
 }

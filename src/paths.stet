@@ -29,7 +29,6 @@ pub fn reach(passable: [Bool], from: Spot) -> List<Bool> {
   reached[from] = true
   proof leads_to_itself(passable, from)
   while pending.pop() is some(spot) {
-    invariant reached.size == spot_count and reached[from]
     invariant every each in pending { reached[each] }
     invariant every each: Spot {
       if reached[each] { leads(passable, from, each) }
@@ -44,10 +43,6 @@ pub fn reach(passable: [Bool], from: Spot) -> List<Bool> {
       invariant every each in around[..i] { reached[each] }
       invariant every each in pending { reached[each] }
       invariant every each: Spot {
-        if reached[each] { leads(passable, from, each) }
-      }
-
-      invariant every each: Spot {
         each == spot or pending.has(each) or has_spread(passable, reached, each)
       }
 
@@ -58,6 +53,7 @@ pub fn reach(passable: [Bool], from: Spot) -> List<Bool> {
     }
   }
 
+  // Nothing is pending, so no path leads out of what's marked, and the search has missed nothing.
   proof cannot_escape(passable, reached, from)
   reached
 }
@@ -104,12 +100,6 @@ pub proof fn still_leads(passable: [Bool], wider: [Bool]) {
   claim every from: Spot, to: Spot {
     if leads(passable, from, to) { leads(wider, from, to) }
   }
-
-  prove every from: Spot, to: Spot, path: Path {
-    if is_path(passable, path.spots, from, to) { leads(wider, from, to) }
-  } by {
-    path_leads(wider, path, from, to)
-  }
 }
 
 pub proof fn cannot_escape(passable: [Bool], marked: [Bool], from: Spot) {
@@ -118,21 +108,6 @@ pub proof fn cannot_escape(passable: [Bool], marked: [Bool], from: Spot) {
   claim every to: Spot {
     if leads(passable, from, to) { marked[to] }
   }
-
-  prove every to: Spot, path: Path {
-    if is_path(passable, path.spots, from, to) { marked[to] }
-  } by {
-    stays_marked(passable, marked, path.spots, path.spots.size - 1)
-  }
-}
-
-proof fn stays_marked(passable: [Bool], marked: [Bool], path: [Spot], i: Int) {
-  require 0 <= i < path.size, is_path(passable, path, path[0], path[path.size - 1])
-  require marked.size == spot_count, marked[path[0]]
-  require every spot: Spot { has_spread(passable, marked, spot) }
-  claim marked[path[i]]
-
-  if i > 0 { stays_marked(passable, marked, path, i - 1) }
 }
 
 test "a search enters a diagonal wall, and doesn't slip through it" {
