@@ -1,8 +1,8 @@
 // One game: whose turn it is, what a turn does, and who wins.
 import random { Rng }
-import ./dish { Dish, Inlet, Seat, max_players }
+import ./dish { Cell, Dish, Inlet, Seat, feeds_a_crystal, max_players, spot_of }
 import ./forecast { Prospect, forecast }
-import ./grid { Spot }
+import ./grid { Spot, side, spot_count }
 import ./particles { Catch, Entry }
 
 pub const turn_count = 24  // Two, three or four players all get an equal share of these.
@@ -35,6 +35,48 @@ pub fn Game.new(names: [Text]) -> Game {
   Game { dish: Dish.new(names.size), players: names.map(name => Player { name }) }
 }
 
+// ## The rules of a move
+
+// A baffle's ends are in one row or one column, and it has three spots at most.
+pub spec fn is_short_and_straight(from: Spot, to: Spot) -> Bool {
+  across = (from % side - to % side).abs()
+  down = (from / side - to / side).abs()
+  (across == 0 and down < 3) or (down == 0 and across < 3)
+}
+
+// The spot is one of these ends, or lies between them.
+pub spec fn is_between(spot: Int, from: Spot, to: Spot) -> Bool {
+  opaque
+  min(from % side, to % side) <= spot % side <= max(from % side, to % side)
+    and min(from / side, to / side) <= spot / side <= max(from / side, to / side)
+}
+
+// The dish's cells once this player has made this move, and before any particle enters.
+pub spec fn cells_after(board: Dish, seat: Seat, move: Move) -> [Cell] {
+  match move {
+    :grow(spot) => board.cells.with_item_at(spot, Cell.crystal(seat))
+    :baffle(from, to) => range_list(0, spot_count)
+      .map(spot => if is_between(spot, from, to) { Cell.glass } else { board.cells[spot] })
+    :inlet(_) => board.cells
+  }
+}
+
+pub spec fn is_legal(board: Dish, seat: Seat, move: Move) -> Bool {
+  match move {
+    :grow(spot) => board.cells[spot] is :empty and board.borders(seat, spot)
+    :baffle(from, to) => is_short_and_straight(from, to)
+      and every spot: Spot {
+        if is_between(spot, from, to) { board.cells[spot] is :empty }
+      }
+      and every inlet: Inlet { feeds_a_crystal(cells_after(board, seat, move), inlet) }
+    :inlet(inlet) => board.cells[spot_of(inlet)] is :empty
+  }
+}
+
+pub spec fn entry_after(move: Move) -> Entry {
+  if move is :inlet(inlet) { :only(inlet) } else { :any_inlet }
+}
+
 // ## Turns
 
 pub fn Game.ending(self) -> Ending? {
@@ -51,9 +93,15 @@ pub fn Game.to_move(self) -> Seat? {
 
 // Makes a move, and then releases the particles.
 pub fn Game.play(edit self, seat: Seat, move: Move, edit rng: Rng) -> Report {
-  // **Nobody moves out of turn, and a refused move changes nothing.**
-  claim if succeeds { (old self).to_move() == seat and @turn > old @turn }
+  // **A move is accepted exactly when it's legal and in turn,** and a refused one changes nothing.
+  claim succeeds == ((old self).to_move() == seat and is_legal(old @dish, seat, move))
+  claim if succeeds { @turn > old @turn }
   claim if fails { identical(self, old self) }
+
+  // **A move does just what was asked.**
+  claim if succeeds {
+    result.dish.cells == cells_after(old @dish, seat, move) and result.entry == entry_after(move)
+  }
 
   // Nobody ever loses a cell.
   claim @dish.keeps_all_of(old @dish)
@@ -80,6 +128,11 @@ pub fn Game.play(edit self, seat: Seat, move: Move, edit rng: Rng) -> Report {
 
 // Returns where this turn's particles enter.
 fn make_move(edit board: Dish, seat: Seat, move: Move) -> Entry {
+  claim succeeds == is_legal(old board, seat, move)
+  claim if succeeds {
+    board.cells == cells_after(old board, seat, move) and result == entry_after(move)
+  }
+
   claim board.keeps_all_of(old board)
 
   match move {
@@ -100,10 +153,15 @@ pub fn check_open(board: Dish, inlet: Inlet) {
 
 // The spots of a baffle with these ends, if it's straight and short enough.
 fn pane_between(from: Spot, to: Spot) -> List<Spot>? {
+  claim (result is not none) == is_short_and_straight(from, to)
+  claim if result is some(pane) {
+    every spot: Spot { pane.has(spot) == is_between(spot, from, to) }
+  }
+
   is_across = grid.row_of(from) == grid.row_of(to)
   if not is_across and grid.column_of(from) != grid.column_of(to) { return none }
 
-  stride = if is_across { 1 } else { grid.side }
+  stride = if is_across { 1 } else { side }
   length = (to - from).abs() / stride + 1
   if length > max_baffle_length { return none }
   List.filled_by(length, i => min(from, to) + i * stride)
