@@ -3,7 +3,7 @@ import random { Rng }
 import ./dish { Cell, Dish, Inlet, Seat, feeds_a_crystal, max_players, spot_of }
 import ./forecast { Prospect, forecast }
 import ./grid { Spot, side, spot_count }
-import ./particles { Catch, Entry }
+import ./particles { Catch, Entry, can_reach, is_release }
 
 pub const turn_count = 24  // Two, three or four players all get an equal share of these.
 pub const max_baffle_length = 3
@@ -101,6 +101,24 @@ pub fn Game.play(edit self, seat: Seat, move: Move, edit rng: Rng) -> Report {
   // **A move does just what was asked.**
   claim if succeeds {
     result.dish.cells == cells_after(old @dish, seat, move) and result.entry == entry_after(move)
+  }
+
+  // **The report has the forecast for the very dish and inlets that the release then uses.**
+  claim if succeeds {
+    identical(result.prospects, forecast(result.dish, result.entry))
+  }
+
+  claim before particles.release(board, entry, _) {
+    board.cells == cells_after(old @dish, seat, move) and entry == entry_after(move)
+  }
+
+  claim if succeeds { is_release(result.dish, result.entry, result.catches, @dish) }
+
+  // So it shows no chance for just the crystals that those particles can't reach.
+  claim if succeeds {
+    result.prospects.size == @players.size and every other in 0..result.prospects.size {
+      (result.prospects[other] is none) == not can_reach(result.dish, result.entry, other)
+    }
   }
 
   // Nobody ever loses a cell.

@@ -16,6 +16,9 @@ pub data Catch { inlet: Inlet, spot: Spot, owner: Seat }
 
 // An inlet is closed once a crystal has covered it.
 pub fn lets_in(dish: Dish, entry: Entry, inlet: Inlet) -> Bool {
+  claim result
+    == (dish.cells[spot_of(inlet)] is :empty and if entry is :only(chosen) { inlet == chosen })
+
   dish.cells[spot_of(inlet)] is :empty and (entry is :any_inlet or entry == :only(inlet))
 }
 
@@ -91,6 +94,29 @@ pub fn steps_from(dish: Dish, spot: Spot) -> List<Spot> {
 
 // ## A release
 
+// These cells, with a new one for each particle that was caught.
+pub spec fn with_catches(cells: [Cell], catches: [Catch]) -> [Cell] {
+  claim result.size == cells.size
+
+  last = catches.last() else return cells
+  earlier = with_catches(cells, catches[..catches.size - 1])
+  if last.spot < earlier.size {
+    earlier.with_item_at(last.spot, Cell.crystal(last.owner))
+  } else {
+    earlier
+  }
+}
+
+// These catches are a whole release from this entry, and they're all that changed in the dish.
+pub spec fn is_release(before: Dish, entry: Entry, catches: [Catch], after: Dish) -> Bool {
+  after.cells == with_catches(before.cells, catches)
+    and every caught in catches {
+      lets_in(before, entry, caught.inlet) and can_visit(before, caught.inlet, caught.spot)
+    }
+    and catches.size <= 3
+    and (catches.size == 3 or every inlet: Inlet { not lets_in(after, entry, inlet) })
+}
+
 // Lets particles in one at a time, so each meets what the earlier ones built. It stops early if
 // they cover the last inlet that it may use.
 pub fn release(edit dish: Dish, entry: Entry, edit rng: Rng) -> List<Catch> {
@@ -103,13 +129,17 @@ pub fn release(edit dish: Dish, entry: Entry, edit rng: Rng) -> List<Catch> {
   }
 
   claim dish.keeps_all_of(old dish)
-  claim result.size <= per_release
-  claim result.size == per_release or every inlet: Inlet { not lets_in(dish, entry, inlet) }
+  claim is_release(old dish, entry, result, dish)
 
   var catches = List<Catch>()
   while catches.size < per_release {
     invariant catches.size <= per_release and dish.keeps_all_of(old dish)
+    invariant dish.cells == with_catches(old dish.cells, catches)
     invariant every caught in catches { can_reach(old dish, entry, caught.owner) }
+    invariant every caught in catches {
+      lets_in(old dish, entry, caught.inlet) and can_visit(old dish, caught.inlet, caught.spot)
+    }
+
     invariant every seat: Seat {
       if can_reach(dish, entry, seat) { can_reach(old dish, entry, seat) }
     }
@@ -119,6 +149,7 @@ pub fn release(edit dish: Dish, entry: Entry, edit rng: Rng) -> List<Catch> {
     inlet = open[rng.below(open.size)]
     caught = wander(dish, inlet, edit rng)
     prove lets_in(dish, entry, inlet)
+    proof paths.still_leads(adrift(dish), adrift(old dish))
 
     spec before = dish
     dish.grow(caught.owner, caught.spot) catch _ { panic("a particle stops beside its crystal") }
@@ -133,6 +164,7 @@ pub fn release(edit dish: Dish, entry: Entry, edit rng: Rng) -> List<Catch> {
 // is cut off.
 fn wander(dish: Dish, inlet: Inlet, edit rng: Rng) -> Catch {
   require dish.cells[spot_of(inlet)] is :empty
+  claim result.inlet == inlet
   claim can_visit(dish, inlet, result.spot) and dish.borders(result.owner, result.spot)
 
   is_free = drift_map(dish)
