@@ -3,7 +3,7 @@
 import ./banded { Band }
 import ./dish { Dish, Inlet, Seat, spot_of }
 import ./grid { Spot, spot_count }
-import ./particles { Entry, can_reach, can_visit, lets_in }
+import ./particles { Entry, can_reach, can_stick, can_visit, lets_in }
 import ./paths
 
 // A crystal cell, and the chance that it's the one to catch the particle.
@@ -46,8 +46,18 @@ fn prospect_of(dish: Dish, owner: Seat, chances: [F64]) -> Prospect {
 fn visitable_spots(dish: Dish, entry: Entry) -> List<Bool> {
   claim result.size == spot_count
   claim every spot: Spot {
+    if result[spot] { can_stick(dish, spot) }
+  }
+
+  claim every spot: Spot {
     result[spot]
       == any inlet: Inlet { lets_in(dish, entry, inlet) and can_visit(dish, inlet, spot) }
+  }
+
+  prove every inlet: Inlet, spot: Spot {
+    if lets_in(dish, entry, inlet) and can_visit(dish, inlet, spot) { can_stick(dish, spot) }
+  } by {
+    particles.is_never_trapped(dish, inlet, spot)
   }
 
   is_free = particles.drift_map(dish)
@@ -73,6 +83,10 @@ fn borders_any(dish: Dish, owner: Seat, visited: [Bool]) -> Bool {
 
 // Returns the chance that each spot is the crystal cell that catches the particle.
 fn tip_chances(dish: Dish, entry: Entry, visited: [Bool]) -> List<F64> {
+  proved require visited.size == spot_count and every spot: Spot {
+    if visited[spot] { can_stick(dish, spot) }
+  }
+
   inlets = particles.open_inlets(dish, entry)
   var entering = List.filled(spot_count, 0.0)
   for inlet in inlets { entering[spot_of(inlet)] = 1.0 / F64(inlets.size) }
@@ -97,8 +111,13 @@ fn tip_chances(dish: Dish, entry: Entry, visited: [Bool]) -> List<F64> {
 //
 //     number of steps from here * flow[here] = entering[here] + the sum of the neighbors' flows
 //
-// They have one solution, because no inlet is cut off. Every other spot has a flow of 0.
+// They have one solution if a particle can stick from each of those spots. Every other spot has a
+// flow of 0.
 fn outflow(dish: Dish, is_crossed: [Bool], entering: [F64]) -> List<F64> {
+  proved require is_crossed.size == spot_count and every spot: Spot {
+    if is_crossed[spot] { can_stick(dish, spot) }
+  }
+
   rows = List.filled_by(spot_count, spot => {
     var row = List.filled(grid.side + 1, 0.0)
     row[0] = 1.0

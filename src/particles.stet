@@ -1,6 +1,6 @@
 // How particles enter, wander and stick.
 import random { Rng }
-import ./dish { Cell, Dish, Inlet, Seat, inlet_count, spot_of }
+import ./dish { Cell, Dish, Inlet, Seat, feeds_a_crystal, inlet_count, spot_of, unblocked }
 import ./grid { Spot, spot_count, touches }
 import ./paths { leads }
 
@@ -74,6 +74,31 @@ pub spec fn can_reach(dish: Dish, entry: Entry, owner: Seat) -> Bool {
   }
 }
 
+// A particle at this spot is touching a crystal, or can drift to where it is.
+pub spec fn can_stick(dish: Dish, from: Spot) -> Bool {
+  any spot: Spot {
+    leads(adrift(dish), from, spot) and dish.cells[spot] is :empty and not is_adrift(dish, spot)
+  }
+}
+
+// **No particle is ever trapped.** Wherever it has wandered, it can still come to a crystal.
+pub proof fn is_never_trapped(dish: Dish, inlet: Inlet, spot: Spot) {
+  require dish.cells[spot_of(inlet)] is :empty, can_visit(dish, inlet, spot)
+  claim can_stick(dish, spot)
+
+  if is_adrift(dish, spot) {
+    can_stick_from_inlet(dish, inlet)
+    paths.leads_back(adrift(dish), spot_of(inlet), spot)
+    prove every end: Spot {
+      if leads(adrift(dish), spot_of(inlet), end) { leads(adrift(dish), spot, end) }
+    } by {
+      paths.leads_on(adrift(dish), spot, spot_of(inlet), end)
+    }
+  } else {
+    paths.leads_to_itself(adrift(dish), spot)
+  }
+}
+
 // The crystal cells that a particle touches at this spot. Each is as likely to catch it.
 pub fn tips_around(dish: Dish, spot: Spot) -> List<Spot> {
   claim every tip: Spot {
@@ -87,6 +112,10 @@ pub fn tips_around(dish: Dish, spot: Spot) -> List<Spot> {
 
 // The spots that a particle can step to from this one. Each is as likely as the others.
 pub fn steps_from(dish: Dish, spot: Spot) -> List<Spot> {
+  claim every next: Spot {
+    result.has(next) == (touches(spot, next) and dish.cells[next] is :empty)
+  }
+
   claim every next in result { touches(spot, next) and dish.cells[next] is :empty }
 
   grid.neighbors(spot).filter(other => dish.cells[other] is :empty)
@@ -130,6 +159,7 @@ pub fn release(edit dish: Dish, entry: Entry, edit rng: Rng) -> List<Catch> {
 
   claim dish.keeps_all_of(old dish)
   claim is_release(old dish, entry, result, dish)
+  claim never panics
 
   var catches = List<Catch>()
   while catches.size < per_release {
@@ -160,12 +190,13 @@ pub fn release(edit dish: Dish, entry: Entry, edit rng: Rng) -> List<Catch> {
   catches
 }
 
-// Follows one particle until it touches a crystal. That happens sooner or later, because no inlet
-// is cut off.
+// Follows one particle until it touches a crystal. That happens sooner or later, because it's never
+// trapped.
 fn wander(dish: Dish, inlet: Inlet, edit rng: Rng) -> Catch {
   require dish.cells[spot_of(inlet)] is :empty
   claim result.inlet == inlet
   claim can_visit(dish, inlet, result.spot) and dish.borders(result.owner, result.spot)
+  claim never panics
 
   is_free = drift_map(dish)
   var spot = spot_of(inlet)
@@ -174,6 +205,9 @@ fn wander(dish: Dish, inlet: Inlet, edit rng: Rng) -> Catch {
     // The walk so far is itself the path that shows that the particle can get here.
     invariant can_visit(dish, inlet, spot)
 
+    // It can still stick, so there's a step to take.
+    proof is_never_trapped(dish, inlet, spot)
+    proof has_a_step(dish, spot)
     steps = steps_from(dish, spot)
     next = steps[rng.below(steps.size)]
     proof paths.leads_one_further(is_free, spot_of(inlet), spot, next)
@@ -185,6 +219,36 @@ fn wander(dish: Dish, inlet: Inlet, edit rng: Rng) -> Catch {
 }
 
 // ## Lemmas
+
+// If a particle from this inlet could never stick, the spots that it drifts through would have only
+// glass and the rim around them, and the inlet would be cut off.
+proof fn can_stick_from_inlet(dish: Dish, inlet: Inlet) {
+  require dish.cells[spot_of(inlet)] is :empty
+  claim can_stick(dish, spot_of(inlet))
+
+  if can_stick(dish, spot_of(inlet)) { return }
+  from = spot_of(inlet)
+  pool = range_list(0, spot_count)
+    .map(spot => leads(adrift(dish), from, spot) and dish.cells[spot] is not :crystal(_))
+  paths.leads_to_itself(adrift(dish), from)
+  prove every spot: Spot, next: Spot {
+    if pool[spot] and dish.cells[spot] is :empty and touches(spot, next) { pool[next] }
+  } by {
+    paths.leads_one_further(adrift(dish), from, spot, next)
+  }
+
+  paths.cannot_escape(unblocked(dish.cells), pool, from)
+  prove feeds_a_crystal(dish.cells, inlet)
+}
+
+proof fn has_a_step(dish: Dish, from: Spot) {
+  require is_adrift(dish, from), can_stick(dish, from)
+  claim any next: Spot { touches(from, next) and dish.cells[next] is :empty }
+
+  if any next: Spot { touches(from, next) and dish.cells[next] is :empty } { return }
+  stuck = range_list(0, spot_count).map(spot => spot == from or dish.cells[spot] is not :empty)
+  paths.cannot_escape(adrift(dish), stuck, from)
+}
 
 proof fn growth_opens_no_way(before: Dish, after: Dish, entry: Entry, owner: Seat, grown: Spot) {
   require before.cells[grown] is :empty

@@ -90,6 +90,39 @@ pub proof fn leads_one_further(passable: [Bool], from: Spot, to: Spot, next: Spo
   }
 }
 
+pub proof fn leads_on(passable: [Bool], from: Spot, by_way_of: Spot, to: Spot) {
+  require passable.size == spot_count
+  require leads(passable, from, by_way_of), leads(passable, by_way_of, to)
+  claim leads(passable, from, to)
+
+  marked = range_list(0, spot_count).map(spot => leads(passable, from, spot))
+  prove every spot: Spot, next: Spot {
+    if marked[spot] and passable[spot] and touches(spot, next) { marked[next] }
+  } by {
+    leads_one_further(passable, from, spot, next)
+  }
+
+  cannot_escape(passable, marked, by_way_of)
+}
+
+// A path can be walked backward, unless it ends on a spot that isn't passable.
+pub proof fn leads_back(passable: [Bool], from: Spot, to: Spot) {
+  require passable.size == spot_count, leads(passable, from, to), passable[to]
+  claim leads(passable, to, from)
+
+  marked = range_list(0, spot_count).map(spot => not passable[spot] or leads(passable, spot, from))
+  leads_to_itself(passable, from)
+  prove every spot: Spot, next: Spot {
+    if marked[spot] and passable[spot] and touches(spot, next) and passable[next] { marked[next] }
+  } by {
+    leads_to_itself(passable, next)
+    leads_one_further(passable, next, next, spot)
+    leads_on(passable, next, spot, from)
+  }
+
+  cannot_escape(passable, marked, from)
+}
+
 // Making more spots passable breaks no path.
 pub proof fn still_leads(passable: [Bool], wider: [Bool]) {
   require passable.size == spot_count, wider.size == spot_count
