@@ -31,6 +31,8 @@ pub table Refusal | message: Str {
 
 pub fn Game.new(names: [Text]) -> Game {
   require 2 <= names.size <= max_players
+  claim result.turn == 0 and result.players.size == names.size
+  claim every seat, player in result.players { player.name == names[seat] and not player.has_left }
 
   Game { dish: Dish.new(names.size), players: names.map(name => Player { name }) }
 }
@@ -79,7 +81,22 @@ pub spec fn entry_after(move: Move) -> Entry {
 
 // ## Turns
 
+pub spec fn Game.is_over(self) -> Bool {
+  @turn >= 24
+    or every inlet: Inlet { @dish.cells[spot_of(inlet)] is not :empty }
+    or @players.count(player => not player.has_left) < 2
+}
+
+// Play has passed over every turn from this one on whose player has left, and over no other.
+pub spec fn Game.has_skipped_from(self, first: Int) -> Bool {
+  @turn >= first
+    and every skipped in first..@turn { @players[skipped % @players.size].has_left }
+    and (@is_over() or not @players[@turn % @players.size].has_left)
+}
+
 pub fn Game.ending(self) -> Ending? {
+  claim (result is not none) == @is_over()
+
   if @turn >= turn_count { return :out_of_turns }
   if particles.open_inlets(@dish, :any_inlet).is_empty() { return :inlets_covered }
   if @players.count(player => not player.has_left) < 2 { return :others_left }
@@ -88,6 +105,12 @@ pub fn Game.ending(self) -> Ending? {
 
 // Whose turn it is, or none if the game is over.
 pub fn Game.to_move(self) -> Seat? {
+  claim if result is some(seat) {
+    not @is_over() and seat == @turn % @players.size
+  } else {
+    @is_over()
+  }
+
   if @ending() is none { @turn % @players.size } else { none }
 }
 
@@ -95,8 +118,12 @@ pub fn Game.to_move(self) -> Seat? {
 pub fn Game.play(edit self, seat: Seat, move: Move, edit rng: Rng) -> Report {
   // **A move is accepted exactly when it's legal and in turn,** and a refused one changes nothing.
   claim succeeds == ((old self).to_move() == seat and is_legal(old @dish, seat, move))
-  claim if succeeds { @turn > old @turn }
   claim if fails { identical(self, old self) }
+
+  // **The turn goes to the next player who's still there.**
+  claim if succeeds {
+    @has_skipped_from(old @turn + 1) and @players == old @players
+  }
 
   // **A move does just what was asked.**
   claim if succeeds {
@@ -188,6 +215,11 @@ fn pane_between(from: Spot, to: Spot) -> List<Spot>? {
 // The player's crystal stays in the dish and goes on catching particles, but it can't win.
 pub fn Game.leave(edit self, seat: Seat) {
   claim identical(@dish, old @dish)
+  claim @players
+    == (old @players).with_item_at(seat, Player { ..(old @players)[seat], has_left: true })
+
+  // The game doesn't wait for them, and nobody else loses a turn.
+  claim @has_skipped_from(old @turn)
 
   @players[seat].has_left = true
   @skip_those_who_left()
@@ -195,8 +227,8 @@ pub fn Game.leave(edit self, seat: Seat) {
 
 // A skipped turn has no release.
 fn Game.skip_those_who_left(edit self) {
-  claim identical(@dish, old @dish) and @turn >= old @turn
-  claim if @to_move() is some(seat) { not @players[seat].has_left }
+  claim identical(@dish, old @dish) and @players == old @players
+  claim @has_skipped_from(old @turn)
 
   while @to_move() is some(seat) and @players[seat].has_left { @turn += 1 }
 }
@@ -205,8 +237,19 @@ fn Game.skip_those_who_left(edit self) {
 
 // The players who stayed and have the largest crystal. Those who tie share the win.
 pub fn Game.leaders(self) -> List<Seat> {
+  claim every seat: Seat {
+    result.has(seat)
+      == (seat < @players.size and not @players[seat].has_left and every other, player in @players {
+        player.has_left or @dish.size_of(other) <= @dish.size_of(seat)
+      })
+  }
+
   var stayed = List<Seat>()
   for seat, player in @players {
+    invariant every each: Seat {
+      stayed.has(each) == (each < seat and not @players[each].has_left)
+    }
+
     if not player.has_left { stayed.push(seat) }
   }
 
