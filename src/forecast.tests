@@ -1,5 +1,6 @@
 import random
 import ./dish { Cell, PlayerCount }
+import ./particles { Catch }
 import ./samples { cluttered, grow_along, spot, spots }
 
 fn chances_of(dish: Dish, entry: Entry) -> List<F64> {
@@ -133,4 +134,83 @@ test "real particles are caught as often as was forecast" {
     deviation = (expected * (1.0 - chance).abs()).sqrt()
     expect (F64(owners.count(owner => owner == seat)) - expected).abs() <= 4.0 * deviation + 1e-6
   }
+}
+
+// What real particles gave each tip, beside what was forecast for it. The lists are by spot.
+type Tally {
+  caught: List<F64> = List.filled(361, 0.0),
+  expected: List<F64> = List.filled(361, 0.0),
+}
+
+// The cells of the catching crystal that the particle touched share the credit.
+fn Tally.add(edit self, dish: Dish, prospects: [Prospect?], caught: Catch) {
+  tips = beside(caught.spot).filter(at => dish.cells[at] == :crystal(caught.owner))
+  for tip in tips { @caught[tip] += 1.0 / F64(tips.size) }
+  for prospect in prospects {
+    known = prospect else continue
+    for tip in known.tips { @expected[tip.spot] += tip.chance }
+  }
+}
+
+// A tip's variance is at most its expected count, so each `error` below has a deviation of 1 at
+// most. Their mean square shows a slight bias that's spread over many tips.
+fn Tally.expect_agreement(self) {
+  var squares = List<F64>()
+  for at, expected in @expected {
+    if expected == 0.0 {
+      expect @caught[at] == 0.0
+      continue
+    }
+
+    error = (@caught[at] - expected) / (expected + 1.0).sqrt()
+    expect error.abs() < 4.0
+    squares.push(error * error)
+  }
+
+  count = F64(squares.size)
+  expect squares.sum() < count + 4.0 * (2.0 * count).sqrt()
+}
+
+// Two branches run side by side, so a particle between them may touch both. Inlet 1 is covered,
+// inlet 7 is touching a tip, and there's glass in the way of others.
+fn crowded() -> Dish {
+  var dish = Dish.new(3)
+  grow_along(edit dish, 0, "k7 k6 k5 l5 m5 m4 m3 m2 m1 j8 j9 j10 j11 j12 j13 j14")
+  grow_along(edit dish, 1, "l12 l13 l14 m14 n12 o12 o11")
+  grow_along(edit dish, 2, "f12 e12 e11 e10 d10 c10 c9 c8 c7 b7")
+  dish.set_baffle(spots("q6 q7 q8 f17 g17 h17 c13"))
+  dish
+}
+
+test "each tip catches a release's first particle as often as was forecast" {
+  set_time_limit(120s)
+  var rng = random.new(1)
+  dish = each(crowded(), cluttered(4, edit rng))
+  entry = each(Entry.any_inlet, Entry.only(4))
+
+  prospects = forecast(dish, entry)
+  var tally = Tally {}
+  for _ in 0..20_000 {
+    var trial = copy dish
+    tally.add(dish, prospects, particles.release(edit trial, entry, edit rng)[0])
+  }
+
+  tally.expect_agreement()
+}
+
+test "the second and third particles have the chances of the dish that they meet" {
+  set_time_limit(120s)
+  var rng = random.new(2), second = Tally {}, third = Tally {}
+  dish = crowded()
+  for _ in 0..3000 {
+    var trial = copy dish, met = copy dish
+    catches = particles.release(edit trial, :any_inlet, edit rng)
+    met.grow(catches[0].owner, catches[0].spot)
+    second.add(met, forecast(met, :any_inlet), catches[1])
+    met.grow(catches[1].owner, catches[1].spot)
+    third.add(met, forecast(met, :any_inlet), catches[2])
+  }
+
+  second.expect_agreement()
+  third.expect_agreement()
 }

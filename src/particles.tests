@@ -31,3 +31,21 @@ test "a particle that touches two crystals at once may go to either" {
   owners = List.filled_by(1000, _ => wander(dish, 1, edit rng).owner)
   expect 450 < owners.count(owner => owner == 0) < 550
 }
+
+test "each particle of a release draws its own inlet, evenly from those that are open" {
+  set_time_limit(120s)
+  var dish = Dish.new(2), rng = random.new(1)
+  grow_along(edit dish, 1, "m9 m8 m7 m6 m5 m4 m3 m2 m1")
+
+  // Seven inlets are open, so each of their 343 sequences should come up about 20 times.
+  var counts = Map<List<Inlet>, Int>()
+  for _ in 0..343 * 20 {
+    var trial = copy dish
+    counts.increment(release(edit trial, :any_inlet, edit rng).map(caught => caught.inlet))
+  }
+
+  expect counts.size == 343 and counts.all((inlets, _) => inlets.size == 3 and not inlets.has(1))
+
+  // This chi-square has a mean of 342 and a deviation of 26.
+  expect counts.values().sum(count => (count - 20) * (count - 20)) / 20 < 342 + 4 * 26
+}
