@@ -179,7 +179,20 @@ fn Lobby.look(self, id: ClientId, entry: Entry) -> Text {
   narration.position(running, entry) + narration.prompt(running, seat)
 }
 
+spec fn Lobby.is_seated(self, id: ClientId, running: Game, seat: Seat) -> Bool {
+  name = @clients.get(id)?.room else return false
+  room = @rooms.get(name) else return false
+  identical(room.game, running) and seat < running.players.size and any member in room.members {
+    member.client == id and member.name == running.players[seat].name
+  }
+}
+
 fn Lobby.play(edit self, edit tx: Tx, id: ClientId, move: Move) {
+  // **A client can move only in its own room's game, and only as the player who has its name.**
+  claim before Game.play(running, seat, made, _) {
+    made == move and (old self).is_seated(id, running, seat)
+  }
+
   room_name = @room_of(id)
   edit room = @rooms.at_to_edit(room_name)
   member = room.members[room.position_of(id)]

@@ -8,6 +8,10 @@ import ./picture
 
 // The move, the forecast that was made for its release, and where each particle ended.
 pub fn turn(game: Game, seat: Seat, move: Move, report: Report) -> Text {
+  claim before picture.draw(board, _, prospects) {
+    identical(board, report.dish) and identical(prospects, report.prospects)
+  }
+
   var text = "\n{game.players[seat].name} {describe_move(move)}.\n"
   if report.catches.is_empty() { return text + "That covers the last inlet.\n" }
 
@@ -42,6 +46,10 @@ fn describe_entry(entry: Entry) -> Text {
 
 // The dish as it stands, for players to plan by.
 pub fn position(game: Game, entry: Entry) -> Text {
+  claim before picture.draw(board, _, prospects) {
+    identical(board, game.dish) and identical(prospects, forecast(game.dish, entry))
+  }
+
   heading = if game.ending() is not none {
     "The final dish:"
   } else {
