@@ -1,3 +1,7 @@
+import random { Rng }
+import ./grid
+import ./picture
+
 type Who = Int where 0 <= it < 5
 type Step = send(Who, Action) | reconnect(Who)
 type Action = join(is_lab: Bool) | start | look | inlet(dish.Inlet) | leave | rooms
@@ -65,4 +69,162 @@ test "a long list of rooms is cut short" {
 
   lines = state.list_rooms().lines().map(line => "{line}")
   expect lines.size == 51 and lines[50] == "and 3 more"
+}
+
+// ## Against a plain model
+// The model knows who is where, who has which seat and whose turn it is. Particles fall at random,
+// so it takes each dish from the lobby.
+
+data ModelGame { seats: List<Who>, gone: List<Who> = [], turn: Int = 0 }
+data ModelRoom { waiting: List<Who> = [], game: ModelGame? = none }
+
+type Trial { state: Lobby = Lobby {}, ids: List<ClientId> = [], rooms: List<ModelRoom> }
+
+const room_names: List<Name> = ["lab", "attic"]
+
+fn ModelGame.mover(self) -> Who { @seats[@turn % @seats.size] }
+
+fn Trial.new() -> Trial {
+  var trial = Trial { rooms: [ModelRoom {}, ModelRoom {}] }
+  for _ in 0..5 { trial.ids.push(trial.state.connect()) }
+  trial
+}
+
+fn Trial.room_of(self, who: Who) -> Int? { @rooms.find_where(room => room.waiting.has(who)) }
+
+fn Trial.game_in(self, room: Int) -> Game? { @state.rooms.get(room_names[room])?.game }
+
+// Returns what each client was told, or none if the command was refused.
+fn Trial.send(edit self, who: Who, command: Command) -> List<Text>? {
+  var tx = Tx.for_test()
+  @state.run(edit tx, @ids[who], command) catch _ {
+    expect @ids.all(id => not @state.has_output(id))
+    return none
+  }
+
+  var heard = List<Text>()
+  for id in copy @ids { heard.push(@state.take_outbox(id).text) }
+  heard
+}
+
+fn Trial.join(edit self, who: Who, room: Int) {
+  may_join = @room_of(who) is none and @rooms[room].game is none and @rooms[room].waiting.size < 4
+  expect (@send(who, :join(room_names[room], "p{who}")) is not none) == may_join
+  if may_join { @rooms[room].waiting.push(who) }
+}
+
+fn Trial.start(edit self, who: Who) {
+  heard = @send(who, :start)
+  room = @room_of(who) else return expect_refused(heard)
+  waiting = copy @rooms[room].waiting
+  if waiting.size < 2 or @rooms[room].game is not none { return expect_refused(heard) }
+
+  @rooms[room] = ModelRoom {
+    waiting: waiting[1..] + [waiting[0]],
+    game: ModelGame { seats: waiting },
+  }
+
+  @expect_prompts(room, heard else panic("the game should start"))
+}
+
+fn Trial.leave(edit self, who: Who) {
+  heard = @send(who, :leave)
+  room = @room_of(who) else return expect_refused(heard)
+  @rooms[room].waiting.retain(member => member != who)
+  if edit @rooms[room].game is some(model) { model.gone.push(who) } else { return }
+  @expect_prompts(room, heard else panic("anyone may leave"))
+}
+
+fn Trial.play(edit self, who: Who, move: Move) {
+  before = List.filled_by(2, room => @game_in(room))
+  heard = @send(who, :play(move))
+  var played_in: Int? = none
+  if @room_of(who) is some(room) and @rooms[room].game is some(model) and model.mover() == who {
+    // The move is tried on a copy, from the seat that the model gives this client.
+    seat = model.turn % model.seats.size
+    var rehearsal = copy before[room] else panic("the room has a game"), rng = random.new(1)
+    report = rehearsal.play(seat, move, edit rng) catch _ { return expect_refused(heard) }
+    news = heard else panic("the move is legal")
+    map = picture.draw(report.dish, rehearsal.players, report.prospects)
+    for member in @rooms[room].waiting {
+      expect news[member].starts_with("\np{who} ")
+      expect news[member].contains(map) or report.catches.is_empty()
+    }
+
+    if edit @rooms[room].game is some(next) { next.turn += 1 }
+    @expect_prompts(room, news)
+    played_in = room
+  } else {
+    expect_refused(heard)
+  }
+
+  for room in 0..2 { expect room == played_in or @game_in(room) == before[room] }
+}
+
+fn expect_refused(heard: List<Text>?) { expect heard is none }
+
+// Moves the model on to the next player, and checks that the room, and nobody else, was told so.
+fn Trial.expect_prompts(edit self, room: Int, heard: [Text]) {
+  var model = @rooms[room].game else panic("the room has a game")
+  while model.gone.has(model.mover()) { model.turn += 1 }
+
+  members = copy @rooms[room].waiting
+  is_over =
+    model.turn >= 24 or members.size < 2 or heard[members[0]].contains("every inlet is covered")
+  for who in 0..5 {
+    ending = heard[who].lines().last() else ""
+    if not members.has(who) {
+      expect ending == "" or ending.starts_with("You leave ")
+    } else if is_over {
+      expect ending.ends_with("Type start to play again.")
+    } else if who == model.mover() {
+      expect ending.starts_with(
+        "Your turn, p{who} ({"abcd".char_list()[model.turn % model.seats.size]}):"
+      )
+    } else {
+      expect ending == "Waiting for p{model.mover()}."
+    }
+  }
+
+  @rooms[room].game = if is_over { none } else { model }
+  expect (@game_in(room) is none) == is_over
+}
+
+// A move for this client. One that grows is beside some crystal, though it may be a rival's.
+fn Trial.some_move(self, who: Who, edit rng: Rng) -> Move {
+  at = rng.below(grid.spot_count - 3 * grid.side)
+  match rng.below(4) {
+    0 => :inlet(rng.between(1, 8))
+    1 => :baffle(at, at + rng.below(4) * if rng.chance(0.5) { 1 } else { grid.side })
+    else => {
+      running = @game_in(@room_of(who) else return :grow(at)) else return :grow(at)
+      crystal = List
+        .filled_by(grid.spot_count, spot => spot)
+        .filter(spot => running.dish.cells[spot] is :crystal(_))
+      around = grid.neighbors(crystal[rng.below(crystal.size)])
+      :grow(around[rng.below(around.size)])
+    }
+  }
+}
+
+test "through game after game, each move is its sender's, and only their room hears it" (
+  seed: u64,
+) {
+  var trial = Trial.new(), rng = random.new(seed)
+  for _ in 0..300 {
+    anyone = rng.below(5)
+    match rng.below(100) {
+      0..=14 => trial.join(anyone, rng.below(2))
+      15..=21 => trial.start(anyone)
+      22..=23 => trial.leave(anyone)
+      else => {
+        // Most moves come from the player to move, so that games are played out.
+        mover = trial.rooms[rng.below(2)].game?.mover() else anyone
+        who = if rng.chance(0.8) { mover } else { anyone }
+        trial.play(who, trial.some_move(who, edit rng))
+      }
+    }
+
+    trial.state.expect_consistent()
+  }
 }

@@ -89,6 +89,18 @@ fn open_inlet(text: Str) -> Text? {
   none
 }
 
+// Plays a game that has just begun, by choosing inlets.
+fn play_to_the_end(players: [Str]) {
+  var seen = send(players[0], "look\n"), turns = 0
+  while not seen.contains("Game over: ") {
+    inlet = open_inlet(seen) else panic("the game should be over")
+    seen = send(players[turns % players.size], "inlet {inlet}\n")
+    for player in players { _ = receive(player) }
+    turns += 1
+    expect turns <= 24
+  }
+}
+
 test "a game needs a room and two players, and can't be joined once it starts" with scenarios {
   with_server(() => {
     expect send("ann", "start\n").ends_with("Refused: Join a room first: join ROOM NAME\n")
@@ -186,6 +198,35 @@ test "a game is played to its end, and someone else opens the next" with scenari
     )
     expect seen.ends_with("Type start to play again.\n")
     expect send("ann", "start\n").contains("The order of play is bob, ann.")
+  })
+}
+
+test "in a room's second game, each player has their new seat's turn and crystal" with scenarios {
+  with_server(() => {
+    begin_game("lab", ["ann", "bob", "cy"])
+    play_to_the_end(["ann", "bob", "cy"])
+
+    opening = send("ann", "start\n")
+    expect opening.starts_with(
+      "The game begins. The order of play is bob, cy, ann.\n\nTurn 1 of 24."
+    )
+    expect ["a: bob, 1 cell", "b: cy, 1 cell", "c: ann, 1 cell"].all(line => opening.contains(line))
+    expect last_line(opening) == "Waiting for bob."
+    expect send("ann", "grow j6\n") == "Refused: It isn't your turn.\n"
+    expect last_line(receive("bob")).starts_with("Your turn, bob (a):")
+
+    // Bob had the seed at m12, and now has the one at j7.
+    expect send("bob", "grow n12\n")
+      == "Refused: A new cell has to share a side with your crystal.\n"
+    grown = send("bob", "grow j6\n").lines()
+    expect grown[1] == "bob adds a cell at j6." and grown[4].ends_with("a: bob, 2 cells")
+    expect last_line(receive("cy")).starts_with("Your turn, cy (b):")
+
+    close("cy")
+    news = receive("ann")
+    expect news.contains("b: cy (left)") and last_line(news).starts_with("Your turn, ann (c):")
+    expect send("ann", "baffle c4 e4\n").starts_with("\nann sets a baffle from c4 to e4.\n")
+    expect last_line(receive("bob")).starts_with("Your turn, bob (a):")
   })
 }
 
