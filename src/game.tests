@@ -1,4 +1,5 @@
 import ./dish { PlayerCount }
+import ./narration
 import ./samples { grow_along, spot, spots }
 
 const names: List<Text> = ["ann", "bob", "cy", "di"]
@@ -68,6 +69,21 @@ test "a game ends when its last inlet is covered" {
   }
 
   expect game.ending() == :inlets_covered
+}
+
+test "a move that covers the last inlet ends the game, with no release" {
+  var game = Game.new(names[..2]), rng = random.new(1)
+  grow_along(edit game.dish, 0, "g9 g8 g7 g6 g5 g4 g3 g2 g1 f7 e7 d7 c7 b7 a7")
+  grow_along(edit game.dish, 0, "g11 g12 g13 g14 g15 g16 g17 g18 g19 f13 e13 d13 c13 b13")
+  grow_along(edit game.dish, 1, "m9 m8 m7 m6 m5 m4 m3 m2 m1 n7 o7 p7 q7 r7 s7")
+  grow_along(edit game.dish, 1, "m11 m12 m13 m14 m15 m16 m17 m18 m19 n13 o13 p13 q13 r13 s13 n10")
+
+  move = Move.grow(spot("a13"))
+  report = game.play(0, move, edit rng)
+  expect narration.turn(game, 0, move, report)
+    == "\nann adds a cell at a13.\nThat covers the last inlet.\n"
+  expect narration.prompt(game, 0)
+    == "Game over: every inlet is covered.\nbob wins with 32 cells. Type start to play again.\n"
 }
 
 fn random_move(edit rng: Rng) -> Move {

@@ -1,4 +1,5 @@
 import random
+import ./dish { Inlet, PlayerCount }
 import ./samples { cluttered, grow_along, spots }
 
 expect [1e-30, 0.0099, 0.01, 0.126, 0.99, 0.996, 1.0].map(percent)
@@ -43,4 +44,59 @@ test "a map fits in 80 columns" (seed: u64) {
   expect draw(board, players, forecast.forecast(board, :any_inlet))
     .lines()
     .all(line => line.size <= 80)
+}
+
+// A printed chance is the real one to the nearest point, or says which end it's within a point of.
+fn reads_as(printed: Str, chance: F64) -> Bool {
+  if printed == "<1%" { return 0.0 < chance < 0.01 }
+  if printed == ">99%" { return 0.99 < chance < 1.0 }
+  points = printed.strip_suffix("%")?.to_int() else return false
+  points >= 1 and (F64(points) - chance * 100.0).abs() <= 0.5
+}
+
+test "any map reads back as its dish and its forecast" (
+  count: PlayerCount,
+  seed: u64,
+  chosen: Inlet?,
+) {
+  var rng = random.new(seed)
+  board = cluttered(count, edit rng)
+  prospects =
+    forecast.forecast(board, if chosen is some(inlet) { :only(inlet) } else { :any_inlet })
+  players = List.filled_by(count, seat => Player { name: "p{seat}" })
+  rows = draw(board, players, prospects).lines()[1..].map(row => row.pad_end(43))
+
+  var starred = List<Spot>()
+  for spot, cell in board.cells {
+    (mark, star) = (rows[spot / 19][3 + spot % 19 * 2], rows[spot / 19][4 + spot % 19 * 2])
+    if star == '*' { starred.push(spot) }
+    expect match cell {
+      :outside => mark == ' '
+      :glass => mark == '#'
+      :empty => mark == '.' or (mark.is_digit() and spot_of(Int(mark) - '0') == spot)
+      :crystal(owner) => mark == if star == '*' { "ABCD"[owner] } else { "abcd"[owner] }
+    }
+  }
+
+  for seat, prospect in prospects {
+    panel = rows[4 * seat..4 * seat + 3].map(row => "{row[43..].trim()}")
+    size = board.cells.count(cell => cell == :crystal(seat))
+    expect panel[0].starts_with("{"abcd"[seat..seat + 1]}: p{seat}, {size} cell")
+    stars = starred.filter(spot => board.cells[spot] == :crystal(seat))
+    known = prospect else {
+      expect panel[1..] == ["no chance", ""] and stars.is_empty()
+      continue
+    }
+
+    expect reads_as(panel[1].trim_suffix(" chance"), known.chance)
+    listed = panel[2].trim_prefix("tips ").split_text(", ").map(tip => "{tip}")
+    expect listed.size == min(3, known.tips.size) and stars.size == listed.size
+    for tip in known.tips {
+      line = listed.first_where(each => each.starts_with("{grid.name(tip.spot)} "))
+      expect (line is not none) == stars.has(tip.spot)
+      printed = line else continue
+      expect reads_as(printed.cut(' ').1 else "", tip.chance)
+      expect known.tips.all(other => stars.has(other.spot) or other.chance < tip.chance + 1e-11)
+    }
+  }
 }
