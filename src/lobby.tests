@@ -71,6 +71,24 @@ test "a long list of rooms is cut short" {
   expect lines.size == 51 and lines[50] == "and 3 more"
 }
 
+test "the same move in many games feeds a crystal as often as its players were shown" {
+  var state = Lobby {}, tx = Tx.for_test(), caught = 0
+  for i in 0..1000 {
+    ids = [state.connect(), state.connect()]
+    state.run(edit tx, ids[0], :join("room{i}", "ann"))
+    state.run(edit tx, ids[1], :join("room{i}", "bob"))
+    state.run(edit tx, ids[0], :start)
+    state.run(edit tx, ids[0], :play(:inlet(7)))
+
+    news = state.take_outbox(ids[1]).text
+    expect news.contains(" 79% chance")
+    first = news.cut_text("A particle from inlet 7 sticks to ").1 else panic("no release")
+    if first.starts_with("ann") { caught += 1 }
+  }
+
+  expect 735 < caught < 845  // The deviation is 13.
+}
+
 // ## Against a plain model
 // The model knows who is where, who has which seat and whose turn it is. Particles fall at random,
 // so it takes each dish from the lobby.

@@ -280,6 +280,33 @@ test "a client that stops reading holds nobody up, and is dropped" with scenario
   })
 }
 
+test "another game is played out while clients stall in every way" with scenarios {
+  with_server(() => {
+    begin_game("attic", ["deaf", "halfway", "endless", "gone"])
+    begin_game("lab", ["ann", "bob"])
+    _ = write_bytes("deaf", "look\n".repeat(2000), 0s)
+    _ = send("halfway", "grow f")
+    _ = send("endless", "x".repeat(5000))
+    close("gone")
+
+    play_to_the_end(["ann", "bob"])
+    expect send("cy", "rooms\n").ends_with("lab: bob, ann\n")
+  })
+}
+
+test "a player who has typed half a line still hears the game, and can finish it later"
+    with scenarios {
+  with_server(() => {
+    begin_game("lab", ["ann", "bob"])
+    expect send("bob", "inl") == ""
+    _ = send("ann", "grow f10\n")
+    expect last_line(receive("bob")).starts_with("Your turn, bob (b):")
+
+    wait(3h)
+    expect send("bob", "et 3\n").starts_with("\nbob chooses inlet 3.\n")
+  })
+}
+
 test "a client that's silent for an hour loses its place" with scenarios {
   with_server(() => {
     gather("lab", ["ann"])

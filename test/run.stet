@@ -1,5 +1,5 @@
-// Plays many whole games at once on the built server, over real sockets. The program's path is in
-// PROGRAM, and a free port in PORT.
+// Plays many whole games at once on the built server, over real sockets, beside a client that has
+// stopped reading. The program's path is in PROGRAM, and a free port in PORT.
 import exec
 import net
 import settings
@@ -50,6 +50,13 @@ fn play_game(port: net.Port, room: Int) {
   panic("the game outlasted its turns")
 }
 
+// Asks for some 20 MB of help, which is more than a socket holds, and reads none of it.
+fn stop_reading(port: net.Port) -> net.Conn {
+  client = net.connect("127.0.0.1", port)
+  client.add("help\n".repeat(20_000).bytes)
+  client
+}
+
 fn main() {
   program = Env.get("PROGRAM") else panic("PROGRAM isn't set")
   port = settings.port("PORT") else panic("PORT isn't set")
@@ -58,7 +65,13 @@ fn main() {
     else panic("the server didn't start")
   if Exec.stream(server, :output)?.next() is none { panic("the server didn't start") }
 
-  _ = tasks.limit_waits(50s, () => tasks.map_index(room_count, room => play_game(port, room)))
+  _ = tasks.limit_waits(50s, () => {
+    stalled = stop_reading(port)
+    _ = tasks.map_index(room_count, room => play_game(port, room))
+
+    // Reading only now keeps its end of the connection open until the games are over.
+    if stalled.next() is none { panic("the stalled client was sent nothing") }
+  })
 
   if exec.stop(server, :term, 10s) is not :exited(0) { panic("the server didn't stop cleanly") }
 }
