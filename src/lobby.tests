@@ -4,13 +4,27 @@ import ./picture
 
 type Who = Int where 0 <= it < 5
 type Step = send(Who, Action) | reconnect(Who)
-type Action = join(is_lab: Bool) | start | look | inlet(dish.Inlet) | leave | rooms
+
+type Action =
+  | join(is_lab: Bool)
+  | start
+  | look
+  | grow
+  | baffle(grid.Spot)
+  | inlet(dish.Inlet)
+  | leave
+  | rooms
+
+// In the first game, each of these is beside the seed of the client with that number.
+const beside_seeds: List<grid.Spot> = [grid.at(9, 5), grid.at(13, 11), grid.at(5, 11)]
 
 fn command_for(who: Who, action: Action) -> Command {
   match action {
     :join(is_lab) => :join(if is_lab { "lab" } else { "attic" }, "p{who}")
     :start => :start
     :look => :look(:any_inlet)
+    :grow => :play(:grow(beside_seeds[who % 3]))
+    :baffle(spot) => :play(:baffle(spot, spot))
     :inlet(inlet) => :play(:inlet(inlet))
     :leave => :leave
     :rooms => :rooms
