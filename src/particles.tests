@@ -32,6 +32,18 @@ test "a particle that touches two crystals at once may go to either" {
   expect 450 < owners.count(owner => owner == 0) < 550
 }
 
+test "a particle that touches three cells at once is as likely to go to each" {
+  // From inlet 1 a particle can only step to m2, which has a different crystal on each other side.
+  var dish = Dish.new(3), rng = random.new(1)
+  dish.set_baffle(spots("l1"))
+  grow_along(edit dish, 0, "j6 j5 j4 j3 j2 k2 l2")
+  grow_along(edit dish, 1, "m11 m10 m9 m8 m7 m6 m5 m4 m3")
+  grow_along(edit dish, 2, "g13 g14 h14 i14 j14 k14 l14 m14 n14 o14")
+  grow_along(edit dish, 2, "o13 o12 o11 o10 o9 o8 o7 o6 o5 o4 o3 o2 n2")
+  owners = List.filled_by(3000, _ => wander(dish, 1, edit rng).owner)
+  for seat in 0..3 { expect 900 < owners.count(owner => owner == seat) < 1100 }
+}
+
 test "each particle of a release draws its own inlet, evenly from those that are open" {
   set_time_limit(120s)
   var dish = Dish.new(2), rng = random.new(1)
