@@ -165,11 +165,6 @@ pub fn release(edit dish: Dish, entry: Entry, edit rng: Rng) -> List<Catch> {
   while catches.size < per_release {
     invariant catches.size <= per_release and dish.keeps_all_of(old dish)
     invariant dish.cells == with_catches(old dish.cells, catches)
-    invariant every caught in catches { can_reach(old dish, entry, caught.owner) }
-    invariant every caught in catches {
-      lets_in(old dish, entry, caught.inlet) and can_visit(old dish, caught.inlet, caught.spot)
-    }
-
     invariant every seat: Seat {
       if can_reach(dish, entry, seat) { can_reach(old dish, entry, seat) }
     }
@@ -238,6 +233,8 @@ proof fn can_stick_from_inlet(dish: Dish, inlet: Inlet) {
   }
 
   paths.cannot_escape(unblocked(dish.cells), pool, from)
+
+  // The dish's own claim says that a path does lead to a crystal, and the pool has none.
   prove feeds_a_crystal(dish.cells, inlet)
 }
 

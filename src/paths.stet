@@ -41,7 +41,6 @@ pub fn reach(passable: [Bool], from: Spot) -> List<Bool> {
     for i, next in around {
       invariant reached.size == spot_count and reached[from] and reached[spot]
       invariant every each in around[..i] { reached[each] }
-      invariant every each in pending { reached[each] }
       invariant every each: Spot {
         each == spot or pending.has(each) or has_spread(passable, reached, each)
       }
@@ -102,6 +101,7 @@ pub proof fn leads_on(passable: [Bool], from: Spot, by_way_of: Spot, to: Spot) {
     leads_one_further(passable, from, spot, next)
   }
 
+  // No path leaves the spots that `from` leads to, and `by_way_of` is one of them.
   cannot_escape(passable, marked, by_way_of)
 }
 
@@ -115,11 +115,11 @@ pub proof fn leads_back(passable: [Bool], from: Spot, to: Spot) {
   prove every spot: Spot, next: Spot {
     if marked[spot] and passable[spot] and touches(spot, next) and passable[next] { marked[next] }
   } by {
-    leads_to_itself(passable, next)
     leads_one_further(passable, next, next, spot)
     leads_on(passable, next, spot, from)
   }
 
+  // So each passable spot on a path from `from` has a way back.
   cannot_escape(passable, marked, from)
 }
 
