@@ -186,8 +186,8 @@ test "each tip catches a release's first particle as often as was forecast" {
   set_time_limit(120s)
   var rng = random.new(1)
 
-  // Walks are longest in a new dish, so a faint drift shows best there.
-  dish = each(Dish.new(2), crowded(), cluttered(4, edit rng))
+  // Walks are longest in a new dish, and its four seeds show a faint drift in any direction.
+  dish = each(Dish.new(4), crowded(), cluttered(4, edit rng))
   entry = each(Entry.any_inlet, Entry.only(4))
 
   prospects = forecast(dish, entry)
