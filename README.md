@@ -53,17 +53,39 @@ The server then prints every crystal's chance of catching the next particle, rel
 `look` shows the map again, and `look 3` shows the chances from inlet 3 alone. Neither uses your turn. The other commands are `help`, `rooms`, `leave` and `quit`.
 
 ## What's proved
+**The dish**
 - Every crystal cell is connected to its owner's seed, by cells of the same crystal. No turn removes a cell or changes its owner.
+- No inlet is ever cut off from every crystal.
+- No particle is ever trapped: wherever it has wandered, it still has a way to a crystal. A release never panics. How long a particle takes to find that way is up to chance, so it isn't proved that a walk ends.
+
+**A move**
+- A move is accepted exactly when it's that player's turn and the move is legal. A refused move leaves the game as it was.
+- `grow` is legal on an empty spot beside the mover's own crystal, and adds just that cell to it.
+- A baffle is legal if it's one to three empty spots in a row or a column and cuts no inlet off. It puts glass on just the spots from one end to the other.
+- `inlet` is legal if that inlet is open, and the turn's particles then enter only there.
+- The lobby makes a client's move only in that client's room, and from the seat that has their name. Reading the command, and keeping the names in a room different, are only tested.
+
+**The forecast and the release**
+- A turn's report has the forecast for the dish as the move left it, and for the inlets that it allows. The release starts from that same dish and those inlets.
 - The forecast gives a crystal no chance exactly when no particle can touch it without first touching a crystal somewhere else. Such a crystal gains nothing from any particle of that release.
-- A baffle on empty spots is refused exactly when it would cut an inlet off from every crystal, and nothing else ever cuts one off. That a new dish starts with none cut off is checked each time one is made.
-- Each particle adds one cell to the crystal that caught it, and a release has three unless its inlets are all covered.
-- A move by anyone but the player to move is refused, and a refused move leaves the game as it was.
+- Each reported particle adds one cell to the crystal that caught it, at a spot that it could reach from its inlet, and nothing else changes. A release has three unless its inlets are all covered.
+- The code that draws a map is handed the forecast for that map's dish. What it then prints is only tested.
+
+**The game**
+- Turns go round the seats in order, and pass over just the players who have left.
+- A game is over exactly when 24 turns have gone, every inlet is covered or fewer than two players remain. The winners are exactly the remaining players with the most cells. Announcing that is only tested.
+
+## What's checked at run time
+- A new dish has no inlet cut off.
+- The forecast's equations can be solved, which the solver checks row by row. It's proved that a particle can stick from each spot that they follow it through, but the algebra from there isn't.
 
 ## What's only tested
-- The percentages, which come from solving the walk's equations in floating point. They're compared with a plain model, tip by tip, and with the outcomes of real particles.
-- The order of turns, a baffle's shape, the end of a game and who wins.
-- Reading commands, matching a connection to its seat, and printing the map and the forecast.
-- Rooms, disconnections, slow clients and players who act at once. A script plays 50 games at a time on the built server.
+- The percentages, which come from solving the walk's equations in floating point. They're compared tip by tip with a plain model, and with real particles: 20,000 first particles in each of six cases, and 3,000 second and third ones. That would show an error of about one point in a tip that has 10%.
+- That each particle draws its own inlet, that each cell it touches is as likely to catch it, and that each release is drawn afresh.
+- The dish's shape, and where its inlets and seeds are.
+- Reading commands, and printing. Random maps are read back and compared with their dish and forecast.
+- Rooms, the seats in a room's later games, and who hears what. Random play is compared with a plain model of those.
+- Disconnections, stalled clients and players who act at once. A script plays 50 games at a time on the built server, beside a client that has stopped reading.
 
 ## The code
 | In src/ | What it has |
