@@ -80,7 +80,7 @@ The server then prints every crystal's chance of catching the next particle, rel
 - The forecast's equations can be solved, which the solver checks row by row. It's proved that a particle can stick from each spot that they follow it through, but the algebra from there isn't.
 
 ## What's only tested
-- The percentages, which come from solving the walk's equations in floating point. They're compared tip by tip with a plain model, and with real particles: 20,000 first particles in each of six cases, and 3,000 second and third ones. That would show an error of about one point in a tip that has 10%.
+- The percentages, which come from solving the walk's equations in floating point. They're compared tip by tip with a plain model, and with real particles: 20,000 first particles in each of six cases, and 3,000 second and third ones. For a tip that has 10%, the first particles have to agree to about one point, and the others to about two.
 - That each particle draws its own inlet, that each cell it touches is as likely to catch it, and that each release is drawn afresh.
 - The dish's shape, and where its inlets and seeds are.
 - Reading commands, and printing. Random maps are read back and compared with their dish and forecast.
