@@ -307,6 +307,20 @@ test "a player who has typed half a line still hears the game, and can finish it
   })
 }
 
+test "a player who is partway through an overlong line hears their game start, and stays in it"
+    with scenarios {
+  with_server(() => {
+    gather("lab", ["ann", "bob"])
+    _ = send("bob", "x".repeat(300))
+    _ = send("ann", "start\n")
+    expect last_line(receive("bob")) == "Waiting for ann."
+
+    wait(3h)
+    expect last_line(send("ann", "grow f10\n")) == "Waiting for bob."
+    expect send("bob", "\n").ends_with("inlet NUMBER.\nRefused: That line is too long.\n")
+  })
+}
+
 test "a client that's silent for an hour loses its place" with scenarios {
   with_server(() => {
     gather("lab", ["ann"])
