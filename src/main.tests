@@ -321,6 +321,33 @@ test "a player who is partway through an overlong line hears their game start, a
   })
 }
 
+// Three pieces can make a line that's short, near the limit or far over it, and split it anywhere.
+type PieceSize = Int where 0 <= it <= 400
+
+test "however a line arrives, its sender hears the news meanwhile, and gets one reply" (
+  sizes: [PieceSize; 3],
+  has_cr: Bool,
+) with scenarios {
+  with_server(() => {
+    gather("attic", ["di"])
+    for size in sizes {
+      expect send("di", " ".repeat(size)) == ""
+      _ = send("ed", "join attic ed\nleave\n")
+      expect receive("di")
+        == "ed joins attic. Here now: di, ed.\nType start to begin.\ned leaves.\n"
+    }
+
+    expect send("di", if has_cr { "leave\r\n" } else { "leave\n" })
+      == if sizes.sum() + "leave".size <= 256 {
+        "You leave attic.\n"
+      } else {
+        "Refused: That line is too long.\n"
+      }
+
+    expect send("di", "hello\n") == "Refused: That isn't a command. Type help for the list.\n"
+  })
+}
+
 test "a client that's silent for an hour loses its place" with scenarios {
   with_server(() => {
     gather("lab", ["ann"])

@@ -28,6 +28,9 @@ fn disconnect(id: ClientId) {
 }
 
 pub fn handle_connection(edit connection: listener.Connection) {
+  // **It waits for input only in the way that news can interrupt.**
+  claim never uses network except [listener.Connection.read_line_or, listener.Connection.send]
+
   session = Session { id: shared_state.change(Shared, (state, _) => state.connect()) }
   id = session.id
   connection.send(welcome)
