@@ -34,6 +34,7 @@ pub fn handle_connection(edit connection: listener.Connection) {
   session = Session { id: shared_state.change(Shared, (state, _) => state.connect()) }
   id = session.id
   connection.send(welcome)
+  var is_overlong = false  // The start of the line that's arriving has been thrown away.
   loop {
     outbox = shared_state.change(Shared, (state, _) => state.take_outbox(id))
     connection.send(outbox.text)
@@ -49,12 +50,18 @@ pub fn handle_connection(edit connection: listener.Connection) {
       () => shared_state.read(Shared, state => state.has_output(id)),
     ) catch :too_long {
       // A slip of the keyboard shouldn't cost a player the game, so the connection stays open.
-      connection.skip_line()
-      refuse(id, "That line is too long.")
+      connection.skip(connection.buffered().find_or_end('\n'))
+      is_overlong = true
       continue
     }
 
-    if line is some(typed) and not typed.trim().is_empty() { run_line(id, typed) }
+    typed = line else continue
+    if is_overlong {
+      refuse(id, "That line is too long.")
+      is_overlong = false
+    } else if not typed.trim().is_empty() {
+      run_line(id, typed)
+    }
   }
 }
 
