@@ -368,6 +368,16 @@ test "a player in a game can be silent for any time" with scenarios {
   })
 }
 
+test "a player who waited hours for a slow opponent can start the next game" with scenarios {
+  with_server(() => {
+    begin_game("lab", ["ann", "bob"])
+    wait(2h)
+    _ = send("ann", "leave\njoin lab ann\n")
+    expect last_line(receive("bob")) == "Type start to begin."
+    expect send("bob", "start\n").starts_with("The game begins.")
+  })
+}
+
 test "a shutdown says goodbye, and doesn't wait for an idle client" with scenarios {
   with_server(() => {
     gather("lab", ["ann"])
