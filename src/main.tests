@@ -378,6 +378,42 @@ test "a player who waited hours for a slow opponent can start the next game" wit
   })
 }
 
+type UnderAnHour = Int where 0 <= it <= 58  // in minutes
+type UpToADay = Int where 0 <= it <= 24 * 60
+
+// How a client spends some time. None of these has an hour of silence outside a game.
+type Spell =
+  | speaks_after(UnderAnHour)
+  | sits_through_game(starts_after: UnderAnHour, lasts: UpToADay)
+
+test "a client is dropped just when an hour has passed since its last line or game" (
+  spells: [Spell; 4],
+) with scenarios {
+  with_server(() => {
+    gather("lab", ["ann"])
+    for spell in spells {
+      match spell {
+        :speaks_after(minutes) => {
+          wait(1m * minutes)
+          expect send("ann", "rooms\n") == "lab: ann\n"
+        }
+        :sits_through_game(starts_after, lasts) => {
+          wait(1m * starts_after)
+          _ = send("bob", "join lab bob\nstart\n")
+          wait(1m * lasts)
+          close("bob")
+          expect last_line(receive("ann")) == "ann wins with 1 cell. Type start to play again."
+        }
+      }
+    }
+
+    wait(59m)
+    expect receive("ann") == ""
+    wait(2m)
+    expect receive("ann") == "You've been silent for an hour. Goodbye.\n"
+  })
+}
+
 test "a shutdown says goodbye, and doesn't wait for an idle client" with scenarios {
   with_server(() => {
     gather("lab", ["ann"])
