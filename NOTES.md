@@ -27,7 +27,7 @@ SPEC.md is a short brief, so these were decided without asking.
 - Anyone in a room can start its game, and nobody can join until that's over.
 - A player who leaves or disconnects can't return to that game or win it. Their crystal stays and still catches particles, and their turns pass with no release. The last player left wins.
 - Players who tie for the largest crystal share the win.
-- There's no clock on a turn. A client that isn't in a game is disconnected once it has been silent for an hour.
+- There's no clock on a turn. A client that isn't in a game is disconnected an hour after its last line, or after its last game ended if that's later. Typing part of a line can put that off.
 - A client is disconnected if it falls 128 KiB behind, or takes none of its waiting output for a minute.
 - A name is 1 to 12 letters or digits, and a line is at most 256 bytes. Case doesn't matter. A line that's refused doesn't end the connection.
 - `rooms` lists the first 50 rooms that can be joined, by name, and counts the rest.

@@ -35,6 +35,10 @@ pub fn handle_connection(edit connection: listener.Connection) {
   id = session.id
   connection.send(welcome)
   var is_overlong = false  // The start of the line that's arriving has been thrown away.
+
+  // The listener counts silence from the last input, so it's extended by the time from there to the
+  // end of the client's latest game.
+  var heard_at = Clock.monotonic(), excused = 0s
   loop {
     outbox = shared_state.change(Shared, (state, _) => state.take_outbox(id))
     connection.send(outbox.text)
@@ -42,7 +46,7 @@ pub fn handle_connection(edit connection: listener.Connection) {
 
     // Nobody should lose a game by waiting for a slow opponent. TCP keepalive drops a dead client.
     is_playing = shared_state.read(Shared, state => state.is_playing(id))
-    connection.idle_timeout = if is_playing { forever } else { idle_timeout }
+    connection.idle_timeout = if is_playing { forever } else { idle_timeout + excused }
     connection.mark_idle()
     line = connection.read_line_or(
       max_line_size,
@@ -55,7 +59,10 @@ pub fn handle_connection(edit connection: listener.Connection) {
       continue
     }
 
+    if is_playing { excused = Clock.monotonic() - heard_at }
     typed = line else continue
+    heard_at = Clock.monotonic()
+    excused = 0s
     if is_overlong {
       refuse(id, "That line is too long.")
       is_overlong = false
