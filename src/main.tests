@@ -423,3 +423,22 @@ test "a shutdown says goodbye, and doesn't wait for an idle client" with scenari
     expect since.exit_codes() == [0]
   })
 }
+
+fn during_shutdown(act: concurrent fn()) {
+  _ = tasks.all(
+    () => send_sigterm(),
+    () => {
+      wait(100ms)
+      act()
+    },
+  )
+}
+
+test "a shutdown doesn't hand the game to a player who was partway through a line" with scenarios {
+  with_server(() => {
+    begin_game("lab", ["ann", "bob"])
+    _ = send("bob", "gro")
+    during_shutdown(() => { _ = send("ann", "look\n") })
+    expect receive("bob") == "The server is shutting down. Goodbye.\n"
+  })
+}
