@@ -1,7 +1,7 @@
 // These tests run the real main on a simulated network and clock, so a wait takes no time and a
 // race can be repeated.
 import tasks
-import server/scenarios { checkpoint, close, send_sigterm, wait, write_bytes }
+import server/scenarios { checkpoint, close, send_sigterm, wait, write_bytes, write_bytes_until }
 
 fn with_server(scenario: fn()) {
   scenarios.run(main, settings: ["--listen", "127.0.0.1:8090"], scenario)
@@ -424,21 +424,48 @@ test "a shutdown says goodbye, and doesn't wait for an idle client" with scenari
   })
 }
 
-fn during_shutdown(act: concurrent fn()) {
-  _ = tasks.all(
-    () => send_sigterm(),
-    () => {
-      wait(100ms)
-      act()
-    },
-  )
+fn during_shutdown<T: Owned>(act: concurrent fn() -> T) -> T {
+  (_, result) = tasks.all(send_sigterm, () => {
+    wait(100ms)
+    act()
+  })
+
+  result
 }
 
 test "a shutdown doesn't hand the game to a player who was partway through a line" with scenarios {
   with_server(() => {
     begin_game("lab", ["ann", "bob"])
     _ = send("bob", "gro")
-    during_shutdown(() => { _ = send("ann", "look\n") })
+    _ = during_shutdown(() => send("ann", "look\n"))
     expect receive("bob") == "The server is shutting down. Goodbye.\n"
+  })
+}
+
+table Typing  | text: Str {
+  nothing     | ""
+  half_a_line | "loo"
+  a_line      | "look\n"
+  a_move      | "inlet 1\n"
+}
+
+test "whatever players type around a shutdown, none is told that another left or won" (
+  before: [Typing; 3],
+  during: [Typing; 3],
+) with scenarios {
+  with_server(() => {
+    players = ["ann", "bob", "cy"]
+    begin_game("lab", players)
+    for i, player in players { _ = send(player, before[i].text) }
+
+    heard = during_shutdown(() => tasks.map_index(3, i => {
+      reply = write_bytes_until(players[i], during[i].text, 10s, so_far => so_far.is_closed())
+      reply.bytes().utf8_lossy()
+    }))
+
+    for text in heard {
+      expect not text.contains(" leaves.") and not text.contains("Game over")
+      expect last_line(text) == "The server is shutting down. Goodbye."
+    }
   })
 }
