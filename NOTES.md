@@ -26,6 +26,7 @@ SPEC.md is a short brief, so these were decided without asking.
 - Players move in the order that they joined. In a room's next game, the one who went first goes last.
 - Anyone in a room can start its game, and nobody can join until that's over.
 - A player who leaves or disconnects can't return to that game or win it. Their crystal stays and still catches particles, and their turns pass with no release. The last player left wins.
+- A shutdown abandons every game, and nobody wins by it.
 - Players who tie for the largest crystal share the win.
 - There's no clock on a turn. A client that isn't in a game is disconnected an hour after its last line, or after its last game ended if that's later. Typing part of a line can put that off.
 - A client is disconnected if it falls 128 KiB behind, or takes none of its waiting output for a minute.

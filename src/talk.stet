@@ -24,6 +24,8 @@ pub const options: listener.Options = listener.Options {
 unique type Session { id: ClientId } cleanup disconnect(id)
 
 fn disconnect(id: ClientId) {
+  // A shutdown closes connections one at a time, which mustn't hand a game to whoever is last.
+  if listener.is_draining() { return }
   shared_state.change(Shared, (state, tx) => state.disconnect(edit tx, id))
 }
 
