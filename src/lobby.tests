@@ -1,6 +1,7 @@
 import random { Rng }
 import ./grid
 import ./picture
+import ./talk
 
 type Who = Int where 0 <= it < 5
 type Step = send(Who, Action) | reconnect(Who)
@@ -83,6 +84,26 @@ test "a long list of rooms is cut short" {
 
   lines = state.list_rooms().lines().map(line => "{line}")
   expect lines.size == 51 and lines[50] == "and 3 more"
+}
+
+// Each room has one client, who's waiting for more.
+fn with_rooms(count: Int) -> SharedState<Lobby> {
+  var state = Lobby {}, tx = Tx.for_test()
+  for i in 0..count { state.run(edit tx, state.connect(), :join("room{i}", "ann")) }
+  shared_state.new(state, Lobby.visit_tables)
+}
+
+// Runs a command as a connection's task would, under these limits, and returns the reply.
+fn run_within(limits: tasks.Limits, id: ClientId, command: Command) -> Text {
+  tasks.isolated(limits, () => shared_state.change(Shared, (state, tx) => {
+    state.run(edit tx, id, command)
+    state.take_outbox(id).text
+  }))
+}
+
+test "asking for the rooms of a crowded server doesn't end the connection"
+    with Shared = with_rooms(100_000) {
+  expect run_within(talk.options.limits, 1, :rooms).ends_with("and 99950 more\n")
 }
 
 test "the same move in many games feeds a crystal as often as its players were shown" {
