@@ -111,18 +111,25 @@ pub fn Lobby.run(edit self, edit tx: Tx, id: ClientId, command: Command) {
 
 fn Lobby.room_of(self, id: ClientId) -> Name { @clients.at(id).room else fail Refusal.not_in_room }
 
+// There can be a room for every client, so this keeps only the names that it's going to show.
 fn Lobby.list_rooms(self) -> Text {
-  open = @rooms.keys_where((_, room) => room.game is none and room.members.size < max_players)
-  if open.is_empty() {
+  var listed = List<Name>(), open_count = 0
+  @rooms.each((name, room) => {
+    if room.game is not none or room.members.size >= max_players { return }
+    open_count += 1
+    if listed.get(max_rooms_listed - 1) is some(last) and last < name { return }
+    listed.insert(listed.partition_point(earlier => earlier < name), name)
+    listed.truncate(max_rooms_listed)
+  })
+
+  if listed.is_empty() {
     return "No room is waiting for players. To open one: join ROOM NAME\n"
   }
 
   var text = ""
-  for name in open.sorted().first_items(max_rooms_listed) {
-    text.add("{name}: {@rooms.at(name).roster()}\n")
-  }
+  for name in listed { text.add("{name}: {@rooms.at(name).roster()}\n") }
 
-  if open.size > max_rooms_listed { text.add("and {open.size - max_rooms_listed} more\n") }
+  if open_count > listed.size { text.add("and {open_count - listed.size} more\n") }
   text
 }
 
