@@ -37,6 +37,17 @@ test "a map shows crystals, glass, open inlets and the hungriest tips" {
     """
 }
 
+test "a crystal isn't shown as certain beside a rival that's all but starved" {
+  var board = Dish.new(2)
+  grow_along(edit board, 1, "l10 n10 n11 k10 m11 l9 o10 o9 m12 k11 p9 m13 m9 j11 k9 j10 i10 k12")
+  grow_along(edit board, 1, "l13 q9 p10 n12 h10 h11 j9 k8 i11 g11 j8 h9 p11 h12 g12 j12 f12 g13")
+  grow_along(edit board, 1, "m14 f13 m15 n14 e12 d12 c12 h8 d11 f14 o14 c11 j13 h7 f11 l14 o13 d10")
+  board.set_baffle(spots("m3 r7 q8 s11 o17 c15 r14 e8"))
+  players = [Player { name: "ann" }, Player { name: "bob" }]
+  lines = draw(board, players, forecast.forecast(board, :only(2))).lines()
+  expect lines[2].ends_with(" <1% chance") and lines[6].ends_with(" >99% chance")
+}
+
 test "a map fits in 80 columns" (seed: u64) {
   var rng = random.new(seed)
   board = cluttered(4, edit rng)
