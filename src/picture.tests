@@ -58,11 +58,13 @@ test "a map fits in 80 columns" (seed: u64) {
 }
 
 // A printed chance is the real one to the nearest point, or says which end it's within a point of.
-fn reads_as(printed: Str, chance: F64) -> Bool {
+// It's 100% just when nothing else could catch the particle.
+fn reads_as(printed: Str, chance: F64, has_rival: Bool) -> Bool {
+  if not has_rival { return printed == "100%" }
   if printed == "<1%" { return 0.0 < chance < 0.01 }
-  if printed == ">99%" { return 0.99 < chance < 1.0 }
+  if printed == ">99%" { return 0.99 < chance }
   points = printed.strip_suffix("%")?.to_int() else return false
-  points >= 1 and (F64(points) - chance * 100.0).abs() <= 0.5
+  1 <= points <= 99 and (F64(points) - chance * 100.0).abs() <= 0.5
 }
 
 test "any map reads back as its dish and its forecast" (
@@ -89,6 +91,7 @@ test "any map reads back as its dish and its forecast" (
     }
   }
 
+  reachable = prospects.count(prospect => prospect is not none)
   for seat, prospect in prospects {
     panel = rows[4 * seat..4 * seat + 3].map(row => "{row[43..].trim()}")
     size = board.cells.count(cell => cell == :crystal(seat))
@@ -99,15 +102,39 @@ test "any map reads back as its dish and its forecast" (
       continue
     }
 
-    expect reads_as(panel[1].trim_suffix(" chance"), known.chance)
+    expect reads_as(panel[1].trim_suffix(" chance"), known.chance, reachable > 1)
     listed = panel[2].trim_prefix("tips ").split_text(", ").map(tip => "{tip}")
     expect listed.size == min(3, known.tips.size) and stars.size == listed.size
     for tip in known.tips {
       line = listed.first_where(each => each.starts_with("{grid.name(tip.spot)} "))
       expect (line is not none) == stars.has(tip.spot)
       printed = line else continue
-      expect reads_as(printed.cut(' ').1 else "", tip.chance)
+      expect reads_as(printed.cut(' ').1 else "", tip.chance, reachable > 1 or known.tips.size > 1)
       expect known.tips.all(other => stars.has(other.spot) or other.chance < tip.chance + 1e-11)
     }
   }
+}
+
+type Rival = nothing | own_tip | other_crystal
+type Magnitude = Int where 1 <= it <= 30
+
+// A rival's chance is 0.1 to the power of `smallness`. The solver can be off in either direction.
+test "a chance is 100% just when it has no rival, however small that is or however it's rounded" (
+  rival: Rival,
+  smallness: Magnitude,
+) {
+  board = Dish.new(2)
+  slight = if rival is :nothing { 0.0 } else { 0.1.powi(smallness) }
+  best = Tip { spot: board.seeds[0], chance: 1.0 - slight + each(-1e-11, 0.0, 1e-11) }
+  other = Tip { spot: board.seeds[1], chance: slight }
+  tips: List<Tip> = if rival is :own_tip { [best, other] } else { [best] }
+  leader = Prospect { chance: tips.sum(tip => tip.chance), tips }
+  prospects: List<Prospect?> = [
+    leader,
+    if rival is :other_crystal { Prospect { chance: slight, tips: [other] } } else { none },
+  ]
+
+  lines = draw(board, [Player { name: "ann" }, Player { name: "bob" }], prospects).lines()
+  expect lines[2].ends_with(" 100% chance") == (rival is not :other_crystal)
+  expect lines[3].contains(" 100%") == (rival is :nothing)
 }
