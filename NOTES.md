@@ -22,7 +22,7 @@ SPEC.md is a short brief, so these were decided without asking.
 - If a chosen inlet is covered partway through a release, the rest of its particles don't enter. Sending them in elsewhere could feed a crystal that was shown with no chance.
 - A covered inlet can't be chosen, and a baffle can't be set on an inlet.
 - A baffle may wall a crystal in, as long as every inlet still leads to some crystal. Glass is never removed.
-- A chance under 1% is shown as `<1%`, and never as none. The map marks each crystal's three hungriest tips.
+- A chance under 1% is shown as `<1%`, and never as none. One over 99% is shown as `>99%`, unless nothing else could catch the particle. The map marks each crystal's three hungriest tips.
 - Players move in the order that they joined. In a room's next game, the one who went first goes last.
 - Anyone in a room can start its game, and nobody can join until that's over.
 - A player who leaves or disconnects can't return to that game or win it. Their crystal stays and still catches particles, and their turns pass with no release. The last player left wins.

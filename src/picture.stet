@@ -12,9 +12,10 @@ pub fn letter(seat: Seat) -> Char { Char(u8('a' + seat)) }
 
 pub fn draw(board: Dish, players: [Player], prospects: [Prospect?]) -> Text {
   hungriest = prospects.flat_map(prospect => hungriest_tips(prospect).map(tip => tip.spot))
+  is_contested = prospects.count(prospect => prospect is not none) > 1
   var panel = List<Text>()
   for seat, player in players {
-    panel.append(describe_crystal(board, seat, player, prospects[seat]))
+    panel.append(describe_crystal(board, seat, player, prospects[seat], is_contested))
   }
 
   panel.extend(legend)
@@ -56,20 +57,27 @@ fn symbol(board: Dish, spot: Spot, is_hungry: Bool) -> Text {
   }
 }
 
-fn describe_crystal(board: Dish, seat: Seat, player: Player, prospect: Prospect?) -> List<Text> {
+fn describe_crystal(
+  board: Dish,
+  seat: Seat,
+  player: Player,
+  prospect: Prospect?,
+  is_contested: Bool,
+) -> List<Text> {
   size = board.size_of(seat).with_noun("cell", "cells")
-  tips = hungriest_tips(prospect).map(tip => "{grid.name(tip.spot)} {percent(tip.chance)}")
-  [
-    "{letter(seat)}: {player.name}{if player.has_left { " (left)" } else { "" }}, {size}",
-    if prospect is some(known) { "   {percent(known.chance)} chance" } else { "   no chance" },
-    if tips.is_empty() { "" } else { "   tips {tips.join(", ")}" },
-    "",
-  ]
+  heading = "{letter(seat)}: {player.name}{if player.has_left { " (left)" } else { "" }}, {size}"
+  known = prospect else return [heading, "   no chance", "", ""]
+
+  tips = hungriest_tips(prospect)
+    .map(tip => "{grid.name(tip.spot)} {percent(tip.chance, is_contested or known.tips.size > 1)}")
+  [heading, "   {percent(known.chance, is_contested)} chance", "   tips {tips.join(", ")}", ""]
 }
 
-// A small chance isn't rounded to nothing, nor a large one to a certainty.
-fn percent(chance: F64) -> Text {
+// A small chance isn't rounded to nothing, nor a large one to a certainty. The number can't say
+// whether a catch is certain, since a rival's chance may be less than its rounding error.
+fn percent(chance: F64, has_rival: Bool) -> Text {
+  if not has_rival { return "100%" }
   if chance < 0.01 { return "<1%" }
-  if 0.99 < chance < 1.0 - 1e-12 { return ">99%" }
+  if chance > 0.99 { return ">99%" }
   "{(chance * 100.0).to_fixed(0)}%"
 }

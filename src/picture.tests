@@ -2,8 +2,10 @@ import random
 import ./dish { Inlet, PlayerCount }
 import ./samples { cluttered, grow_along, spots }
 
-expect [1e-30, 0.0099, 0.01, 0.126, 0.99, 0.996, 1.0].map(percent)
-  == ["<1%", "<1%", "1%", "13%", "99%", ">99%", "100%"]
+expect [1e-30, 0.0099, 0.01, 0.126, 0.99, 0.996, 1.0].map(chance => percent(chance, true))
+  == ["<1%", "<1%", "1%", "13%", "99%", ">99%", ">99%"]
+
+expect percent(1.0, false) == "100%"
 
 test "a map shows crystals, glass, open inlets and the hungriest tips" {
   var board = Dish.new(3)
