@@ -90,6 +90,11 @@ fn Lobby.tell_room(edit self, edit tx: Tx, room: Name, text: Str) {
 // ## Commands
 
 pub fn Lobby.run(edit self, edit tx: Tx, id: ClientId, command: Command) {
+  // **No command makes any move but the one that it names, from its sender's own seat.**
+  claim before Game.play(running, seat, made, _) {
+    command == :play(made) and (old self).is_seated(id, running, seat)
+  }
+
   match command {
     :help => @tell(edit tx, id, protocol.help)
     :rooms => @tell(edit tx, id, @list_rooms())
@@ -198,6 +203,14 @@ fn Lobby.play(edit self, edit tx: Tx, id: ClientId, move: Move) {
   // **A client can move only in its own room's game, and only as the player who has its name.**
   claim before Game.play(running, seat, made, _) {
     made == move and (old self).is_seated(id, running, seat)
+  }
+
+  // The turn that's told is the one that was just played, with the forecast that its release had.
+  claim before narration.turn(_, told_seat, told_move, told) {
+    last Game.play(_, seat, made, _) returned report
+      and seat == told_seat
+      and made == told_move
+      and identical(report, told)
   }
 
   room_name = @room_of(id)
