@@ -87,3 +87,25 @@ expect parse("  JOIN Lab   ann2 ") == :join("lab", "ann2")
 expect parse("join lab abcdefghijklm") fails Mistyped { .. }
 expect parse("join lab \u{1b}[2J") fails Mistyped { .. }
 expect parse("join lab") fails Mistyped { .. }
+
+test "any move reads back, in either case" (move: Move) {
+  line = match move {
+    :grow(spot) => "grow {grid.name(spot)}"
+    :baffle(from, to) => "baffle {grid.name(from)} {grid.name(to)}"
+    :inlet(inlet) => "inlet {inlet}"
+  }
+
+  expect parse(each(line, line.upper_ascii())) == :play(move)
+}
+
+test "no line panics, or gets a hint that a terminal would obey" (rest: List<u8>) {
+  start = each("", "join ", "join lab ", "look ", "grow ", "baffle c4 ", "inlet ")
+  hint = {
+    _ = parse(concat([start, rest]))
+    ""
+  } catch mistyped {
+    mistyped.hint
+  }
+
+  expect hint.bytes.all(byte => byte is ' '..='~')
+}
