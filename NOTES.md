@@ -7,6 +7,9 @@ SPEC.md is a short brief, so these were decided without asking.
 - **Can a crystal cover an inlet?** Yes, and that closes the inlet for good. It doesn't count as cut off.
 - **How large is a baffle?** One to three cells in a straight line. In trial games, a single cell was never worth a turn.
 - **How does a game end?** After 24 turns, or sooner if every inlet is covered. The largest crystal wins.
+- **Is "catching one" the next particle, or any of the release?** The chances are for the first of its three particles, so they add up to 100%. The other reading gives larger numbers: from inlet 7 of a new dish for two, b is shown 21%, and catches at least one of the three about 41% of the time.
+- **Should a turn have a clock?** It has none, so a player who stays connected and never moves holds up their game for good. The others can only leave, which hands that player the win. A clock would pass the turn, or count them as having left.
+- **Can strangers reach the server?** It assumes that players mean well, so rooms have no passwords and commands have no rate limit. Anyone can join a waiting room and start its game, or come and go so fast that a member on a slow link falls behind and is disconnected. A thousand connections that all ask for maps delay other games by about 0.2 s.
 
 ## What must always hold
 1. Every cell of my crystal is connected to my seed, and nobody can take one from me.
@@ -17,18 +20,17 @@ SPEC.md is a short brief, so these were decided without asking.
 6. A player who disconnects or stops reading can't hold up the server, or anyone in another game.
 
 ## Other rules
-- The chances are for the first particle of a release, since each particle changes the dish for the next.
 - A particle steps up, down, left or right, with the same chance for each empty spot beside it.
 - If a chosen inlet is covered partway through a release, the rest of its particles don't enter. Sending them in elsewhere could feed a crystal that was shown with no chance.
 - A covered inlet can't be chosen, and a baffle can't be set on an inlet.
 - A baffle may wall a crystal in, as long as every inlet still leads to some crystal. Glass is never removed.
 - A chance under 1% is shown as `<1%`, and never as none. One over 99% is shown as `>99%`, unless nothing else could catch the particle. The map marks each crystal's three hungriest tips.
-- Players move in the order that they joined. In a room's next game, the one who went first goes last.
+- Players move in the order that they joined. In a room's next game, the one who went first goes after the others, and anyone who has joined since goes last.
 - Anyone in a room can start its game, and nobody can join until that's over.
 - A player who leaves or disconnects can't return to that game or win it. Their crystal stays and still catches particles, and their turns pass with no release. The last player left wins.
 - A shutdown abandons every game, and nobody wins by it.
 - Players who tie for the largest crystal share the win.
-- There's no clock on a turn. A client that isn't in a game is disconnected an hour after its last line, or after its last game ended if that's later. Typing part of a line can put that off.
+- A client that isn't in a game is disconnected an hour after its last line, or after its last game ended if that's later. Typing part of a line can put that off.
 - A client is disconnected if it falls 128 KiB behind, or takes none of its waiting output for a minute.
 - A name is 1 to 12 letters or digits, and a line is at most 256 bytes. Case doesn't matter. A line that's refused doesn't end the connection.
 - `rooms` lists the first 50 rooms that can be joined, by name, and counts the rest.

@@ -63,7 +63,7 @@ The server then prints every crystal's chance of catching the next particle, rel
 - `grow` is legal on an empty spot beside the mover's own crystal, and adds just that cell to it.
 - A baffle is legal if it's one to three empty spots in a row or a column and cuts no inlet off. It puts glass on just the spots from one end to the other.
 - `inlet` is legal if that inlet is open, and the turn's particles then enter only there.
-- The lobby makes a client's move only in that client's room, and from the seat that has their name. Reading the command, and keeping the names in a room different, are only tested.
+- The lobby makes a client's move only in that client's room, and from the seat that has their name. Reading the command, keeping the names in a room different, and that the lobby does pass each move on and keep its result, are only tested.
 
 **The forecast and the release**
 - A turn's report has the forecast for the dish as the move left it, and for the inlets that it allows. The release starts from that same dish and those inlets.
@@ -75,6 +75,9 @@ The server then prints every crystal's chance of catching the next particle, rel
 - Turns go round the seats in order, and pass over just the players who have left.
 - A game is over exactly when 24 turns have gone, every inlet is covered or fewer than two players remain. The winners are exactly the remaining players with the most cells. Announcing that is only tested.
 
+**A connection**
+- While a connection waits for input, even partway through a line, it uses only the kind of wait that news can interrupt. That the news then arrives is only tested.
+
 ## What's checked at run time
 - A new dish has no inlet cut off.
 - The forecast's equations can be solved, which the solver checks row by row. It's proved that a particle can stick from each spot that they follow it through, but the algebra from there isn't.
@@ -85,7 +88,8 @@ The server then prints every crystal's chance of catching the next particle, rel
 - The dish's shape, and where its inlets and seeds are.
 - Reading commands, and printing. Random maps are read back and compared with their dish and forecast.
 - Rooms, the seats in a room's later games, and who hears what. Random play is compared with a plain model of those.
-- Disconnections, stalled clients and players who act at once. A script plays 50 games at a time on the built server, beside a client that has stopped reading.
+- That no command needs more than a connection's share of memory, among 20,000 rooms.
+- Disconnections, the idle limit, shutdowns, stalled clients and players who act at once. A script plays 50 games at a time on the built server, beside a client that has stopped reading.
 
 ## The code
 | In src/ | What it has |
