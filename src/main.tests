@@ -245,6 +245,18 @@ test "a game goes on without a player who disconnects, until one is left" with s
   })
 }
 
+// ## The clock
+
+test "a player who never moves doesn't keep the other from playing on" with scenarios {
+  with_server(() => {
+    begin_game("lab", ["ann", "bob"])
+    _ = send("ann", "grow f10\n")
+    wait(200s)
+    expect receive("ann").contains("Your turn, ann (a):")
+    expect send("ann", "inlet 7\n").starts_with("\nann chooses inlet 7.\n")
+  })
+}
+
 // ## Connections
 
 test "a blank, mistyped or overlong line leaves the connection open" with scenarios {
