@@ -257,6 +257,55 @@ test "a player who never moves doesn't keep the other from playing on" with scen
   })
 }
 
+// A scene's time is in ms.
+fn wait_until(time: Int) {
+  expect scenarios.now() <= time
+  wait(1ms * (time - scenarios.now()))
+}
+
+// Each of these takes 100 ms at most, where `send` and `receive` can take a second.
+fn type_in(connection: Str, text: Str) { _ = write_bytes(connection, text, 0s) }
+
+fn glance(connection: Str) -> Text { write_bytes(connection, "", 1ms).bytes().utf8_lossy() }
+
+// What a player can do that isn't a move.
+type Antic = looks | is_refused | types_half_a_line | types_on_and_on | stops_reading | leaves
+
+type UnderATurn = Int where 0 <= it <= 115  // in seconds
+
+test "whatever players do short of moving, a turn ends when it has had its time, and no sooner" (
+  earlier_turn: UnderATurn,
+  antics: [(Bool, Antic); 4],
+) with scenarios {
+  with_server(() => {
+    // The turn is bob's. He and di get up to antics, while cy watches.
+    begin_game("lab", ["ann", "bob", "cy", "di"])
+    wait(1s * earlier_turn)
+    began = scenarios.now()
+    type_in("ann", "inlet 1\n")
+
+    // These come in the last minute, so that nobody is disconnected for not reading.
+    for i, (is_bob, antic) in antics {
+      wait_until(began + 70_000 + i * 16_000)
+      player = if is_bob { "bob" } else { "di" }
+      match antic {
+        :looks => type_in(player, "look\n")
+        :is_refused => type_in(player, "grow a1\n")
+        :types_half_a_line => type_in(player, "gro")
+        :types_on_and_on => type_in(player, "x".repeat(300))
+        :stops_reading => type_in(player, "help\n".repeat(200))
+        :leaves => type_in("di", "leave\n")
+      }
+    }
+
+    wait_until(began + 119_800)
+    before = glance("cy")
+    expect before.contains("Turn 2 of 24") and not before.contains("Turn 3 of 24")
+    wait_until(began + 120_800)
+    expect glance("cy").contains("Turn 3 of 24")
+  })
+}
+
 // ## Connections
 
 test "a blank, mistyped or overlong line leaves the connection open" with scenarios {
