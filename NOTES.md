@@ -8,7 +8,6 @@ SPEC.md is a short brief, so these were decided without asking.
 - **How large is a baffle?** One to three cells in a straight line. In trial games, a single cell was never worth a turn.
 - **How does a game end?** After 24 turns, or sooner if every inlet is covered. The largest crystal wins.
 - **Is "catching one" the next particle, or any of the release?** The chances are for the first of its three particles, so they add up to 100%. The other reading gives larger numbers: from inlet 7 of a new dish for two, b is shown 21%, and catches at least one of the three about 41% of the time.
-- **Should a turn have a clock?** It has none, so a player who stays connected and never moves holds up their game for good. The others can only leave, which hands that player the win. A clock would pass the turn, or count them as having left.
 - **Can strangers reach the server?** It assumes that players mean well, so rooms have no passwords and commands have no rate limit. Anyone can join a waiting room and start its game, or come and go so fast that a member on a slow link falls behind and is disconnected. A thousand connections that all ask for maps delay other games by about 0.2 s.
 
 ## What must always hold
@@ -18,6 +17,9 @@ SPEC.md is a short brief, so these were decided without asking.
 4. The chances that I'm shown are the ones that the next particle really has.
 5. Nobody moves out of turn, and a move that's refused changes nothing and costs me nothing.
 6. A player who disconnects or stops reading can't hold up the server, or anyone in another game.
+7. No turn outlasts its time by more than a second, whatever any player does, and I never lose a turn before my time is up.
+8. Each turn ends just once, by a move, by the clock or by its player's leaving, even when these come at the same instant.
+9. A release after a missed turn keeps every rule of any other release, and has the chances that were printed for it.
 
 ## Other rules
 - A particle steps up, down, left or right, with the same chance for each empty spot beside it.

@@ -9,6 +9,8 @@ A TCP server for an abstract game of branching crystals, for two to four players
 
 Each player connects with any line-by-line client, such as `nc 127.0.0.1 9000`. Games are kept in memory, and there's no sign-in.
 
+A turn lasts 120 seconds at most. `--turn-seconds N` sets that for the whole server, from 1 to 3600.
+
 | Ann types | Bob types |
 |-|-|
 | `join lab ann` | `join lab bob` |
@@ -52,6 +54,11 @@ The server then prints every crystal's chance of catching the next particle, rel
 
 `look` shows the map again, and `look 3` shows the chances from inlet 3 alone. Neither uses your turn. The other commands are `help`, `rooms`, `leave` and `quit`.
 
+### The clock
+Each turn has the full time, counted from its start. Nothing restarts or pauses it: not `look`, a refused move or another player's leaving.
+
+If your time runs out, the turn goes on without your move: the chances are printed, three particles enter at any open inlet, and it counts as one of the 24. You stay in the game, and can still win it. A move that comes too late is refused.
+
 ## What's proved
 **The dish**
 - Every crystal cell is connected to its owner's seed, by cells of the same crystal. No turn removes a cell or changes its owner.
@@ -59,7 +66,7 @@ The server then prints every crystal's chance of catching the next particle, rel
 - No particle is ever trapped: wherever it has wandered, it still has a way to a crystal. A release never panics. How long a particle takes to find that way is up to chance, so it isn't proved that a walk ends.
 
 **A move**
-- A move is accepted exactly when it's that player's turn and the move is legal. A refused move leaves the game as it was.
+- A move is accepted exactly when it's that player's turn, its time hasn't run out and the move is legal. A refused move leaves the game as it was.
 - `grow` is legal on an empty spot beside the mover's own crystal, and adds just that cell to it.
 - A baffle is legal if it's one to three empty spots in a row or a column and cuts no inlet off. It puts glass on just the spots from one end to the other.
 - `inlet` is legal if that inlet is open, and the turn's particles then enter only there.
@@ -99,4 +106,4 @@ The server then prints every crystal's chance of catching the next particle, rel
 | particles, forecast, banded | The random walk, its odds, and the solver for those |
 | game | Turns and the result |
 | picture, narration, protocol | What players read and type |
-| lobby, talk, main | Rooms, connections and startup |
+| lobby, talk, timekeeper, main | Rooms, connections, the task that keeps time, and startup |

@@ -14,8 +14,10 @@ pub data Player { name: Text, has_left: Bool = false }
 
 pub type Game {
   pub readonly dish: Dish,
-  pub readonly players: List<Player>,  // by seat
-  pub readonly turn: Size = 0,         // how many have been played or skipped
+  pub readonly players: List<Player>,    // by seat
+  pub readonly turn: Size = 0,           // how many have been played, missed or skipped
+  pub readonly turn_time: Duration,      // how long each can last
+  pub readonly deadline: MonotonicTime,  // when this one runs out of time
 } where 2 <= players.size <= max_players and players.size == dish.seeds.size
 
 // What happened in a turn. `dish` and `prospects` are from after the move and before the release.
@@ -29,12 +31,13 @@ pub table Refusal | message: Str {
   inlet_covered   | "A crystal has covered that inlet."
 }
 
-pub fn Game.new(names: [Text]) -> Game {
+pub fn Game.new(names: [Text], turn_time: Duration, now: MonotonicTime) -> Game {
   require 2 <= names.size <= max_players
   claim result.turn == 0 and result.players.size == names.size
   claim every seat, player in result.players { player.name == names[seat] and not player.has_left }
 
-  Game { dish: Dish.new(names.size), players: names.map(name => Player { name }) }
+  players = names.map(name => Player { name })
+  Game { dish: Dish.new(names.size), players, turn_time, deadline: now + turn_time }
 }
 
 // ## The rules of a move
@@ -114,10 +117,14 @@ pub fn Game.to_move(self) -> Seat? {
   if @ending() is none { @turn % @players.size } else { none }
 }
 
+pub fn Game.is_overdue(self, now: MonotonicTime) -> Bool { now >= @deadline }
+
 // Makes a move, and then releases the particles.
-pub fn Game.play(edit self, seat: Seat, move: Move, edit rng: Rng) -> Report {
-  // **A move is accepted exactly when it's legal and in turn,** and a refused one changes nothing.
-  claim succeeds == ((old self).to_move() == seat and is_legal(old @dish, seat, move))
+pub fn Game.play(edit self, seat: Seat, move: Move, now: MonotonicTime, edit rng: Rng) -> Report {
+  // **A move is accepted exactly when it's legal, in turn and in time,** and a refused one changes
+  // nothing.
+  claim succeeds
+    == ((old self).to_move() == seat and now < old @deadline and is_legal(old @dish, seat, move))
   claim if fails { identical(self, old self) }
 
   // **The turn goes to the next player who's still there.**
@@ -158,15 +165,32 @@ pub fn Game.play(edit self, seat: Seat, move: Move, edit rng: Rng) -> Report {
     }
   }
 
-  if @to_move() != seat { fail Refusal.not_your_turn }
+  if @to_move() != seat or @is_overdue(now) { fail Refusal.not_your_turn }
   var next = copy @dish
   entry = make_move(edit next, seat, move)
+  @finish_turn(next, entry, now, edit rng)
+}
+
+// Ends a turn whose time has run out. It has its release, but no move.
+pub fn Game.miss_turn(edit self, now: MonotonicTime, edit rng: Rng) -> Report {
+  @finish_turn(copy @dish, :any_inlet, now, edit rng)
+}
+
+// Releases the particles into the dish as the turn left it, and begins the next turn.
+fn Game.finish_turn(
+  edit self,
+  take next: Dish,
+  entry: Entry,
+  now: MonotonicTime,
+  edit rng: Rng,
+) -> Report {
   before = copy next
   prospects = forecast(next, entry)
   catches = particles.release(edit next, entry, edit rng)
 
   @dish = next
   @turn += 1
+  @deadline = now + @turn_time
   @skip_those_who_left()
   Report { dish: before, entry, prospects, catches }
 }
@@ -213,7 +237,7 @@ fn pane_between(from: Spot, to: Spot) -> List<Spot>? {
 }
 
 // The player's crystal stays in the dish and goes on catching particles, but it can't win.
-pub fn Game.leave(edit self, seat: Seat) {
+pub fn Game.leave(edit self, seat: Seat, now: MonotonicTime) {
   claim identical(@dish, old @dish)
   claim @players
     == (old @players).with_item_at(seat, Player { ..(old @players)[seat], has_left: true })
@@ -221,6 +245,7 @@ pub fn Game.leave(edit self, seat: Seat) {
   // The game doesn't wait for them, and nobody else loses a turn.
   claim @has_skipped_from(old @turn)
 
+  if @to_move() == seat { @deadline = now + @turn_time }
   @players[seat].has_left = true
   @skip_those_who_left()
 }

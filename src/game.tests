@@ -1,34 +1,46 @@
 import ./dish { PlayerCount }
 import ./narration
-import ./samples { grow_along, spot, spots }
+import ./samples { grow_along, new_game, outset, spot, spots }
 
 const names: List<Text> = ["ann", "bob", "cy", "di"]
 
 fn Game.choose_an_inlet(edit self, edit rng: Rng) {
   seat = @to_move() else panic("the game is over")
-  _ = @play(seat, :inlet(particles.open_inlets(@dish, :any_inlet)[0]), edit rng)
+  _ = @play(seat, :inlet(particles.open_inlets(@dish, :any_inlet)[0]), outset, edit rng)
 }
 
 test "a turn is a move and then three particles" {
-  var game = Game.new(names[..2]), rng = random.new(1)
-  expect game.play(1, :inlet(1), edit rng) fails Refusal.not_your_turn
+  var game = new_game(names[..2]), rng = random.new(1)
+  expect game.play(1, :inlet(1), outset, edit rng) fails Refusal.not_your_turn
 
-  report = game.play(0, :grow(spot("f10")), edit rng)
+  report = game.play(0, :grow(spot("f10")), outset, edit rng)
   expect report.dish.size_of(0) == 2 and report.dish.size_of(1) == 1
   expect game.dish.size_of(0) + game.dish.size_of(1) == 6
   expect game.to_move() == 1
 }
 
+test "a move is in time until the deadline, and a missed turn has a release" {
+  var game = new_game(names[..2]), rng = random.new(1)
+  _ = game.play(0, :inlet(1), outset + 120s - 1us, edit rng)
+  deadline = outset + 240s - 1us
+  expect game.play(1, :inlet(1), deadline, edit rng) fails Refusal.not_your_turn
+
+  before = copy game.dish
+  report = game.miss_turn(deadline, edit rng)
+  expect report.dish == before and report.entry == :any_inlet and report.catches.size == 3
+  expect game.turn == 2 and game.deadline == deadline + 120s
+}
+
 test "a chosen inlet is used for one release" {
-  var game = Game.new(names[..2]), rng = random.new(1)
-  expect game.play(0, :inlet(7), edit rng).catches.map(caught => caught.inlet) == [7, 7, 7]
-  expect game.play(1, :baffle(spot("j2"), spot("j2")), edit rng).entry == :any_inlet
+  var game = new_game(names[..2]), rng = random.new(1)
+  expect game.play(0, :inlet(7), outset, edit rng).catches.map(caught => caught.inlet) == [7, 7, 7]
+  expect game.play(1, :baffle(spot("j2"), spot("j2")), outset, edit rng).entry == :any_inlet
 }
 
 test "a covered inlet can't be chosen" {
-  var game = Game.new(names[..2]), rng = random.new(1)
+  var game = new_game(names[..2]), rng = random.new(1)
   grow_along(edit game.dish, 1, "m9 m8 m7 m6 m5 m4 m3 m2 m1")
-  expect game.play(0, :inlet(1), edit rng) fails Refusal.inlet_covered
+  expect game.play(0, :inlet(1), outset, edit rng) fails Refusal.inlet_covered
 }
 
 test "a baffle is short and straight, and its ends come in either order" {
@@ -40,21 +52,21 @@ test "a baffle is short and straight, and its ends come in either order" {
 }
 
 test "the turns of a player who left are skipped, and the last one left wins" {
-  var game = Game.new(names[..3]), rng = random.new(1)
+  var game = new_game(names[..3]), rng = random.new(1)
   grow_along(edit game.dish, 0, "j6 j5 j4 j3 i3 h3 g3 f3")
-  game.leave(0)
+  game.leave(0, outset)
   for seat in [1, 2, 1] {
     expect game.to_move() == seat
     game.choose_an_inlet(edit rng)
   }
 
-  game.leave(1)
+  game.leave(1, outset)
   expect game.ending() == :others_left and game.leaders() == [2]
-  expect game.play(2, :inlet(5), edit rng) fails Refusal.not_your_turn
+  expect game.play(2, :inlet(5), outset, edit rng) fails Refusal.not_your_turn
 }
 
 test "the largest crystal leads, and a tie is shared" {
-  var game = Game.new(names[..3])
+  var game = new_game(names[..3])
   grow_along(edit game.dish, 0, "j6")
   expect game.leaders() == [0]
   grow_along(edit game.dish, 2, "f12")
@@ -62,7 +74,7 @@ test "the largest crystal leads, and a tie is shared" {
 }
 
 test "a game ends when its last inlet is covered" {
-  var game = Game.new(names[..2]), rng = random.new(1)
+  var game = new_game(names[..2]), rng = random.new(1)
   while not particles.open_inlets(game.dish, :any_inlet).is_empty() {
     expect game.ending() is none
     _ = particles.release(edit game.dish, :any_inlet, edit rng)
@@ -72,14 +84,14 @@ test "a game ends when its last inlet is covered" {
 }
 
 test "a move that covers the last inlet ends the game, with no release" {
-  var game = Game.new(names[..2]), rng = random.new(1)
+  var game = new_game(names[..2]), rng = random.new(1)
   grow_along(edit game.dish, 0, "g9 g8 g7 g6 g5 g4 g3 g2 g1 f7 e7 d7 c7 b7 a7")
   grow_along(edit game.dish, 0, "g11 g12 g13 g14 g15 g16 g17 g18 g19 f13 e13 d13 c13 b13")
   grow_along(edit game.dish, 1, "m9 m8 m7 m6 m5 m4 m3 m2 m1 n7 o7 p7 q7 r7 s7")
   grow_along(edit game.dish, 1, "m11 m12 m13 m14 m15 m16 m17 m18 m19 n13 o13 p13 q13 r13 s13 n10")
 
   move = Move.grow(spot("a13"))
-  report = game.play(0, move, edit rng)
+  report = game.play(0, move, outset, edit rng)
   expect narration.turn(game, 0, move, report)
     == "\nann adds a cell at a13.\nThat covers the last inlet.\n"
   expect narration.prompt(game, 0)
@@ -96,10 +108,10 @@ fn random_move(edit rng: Rng) -> Move {
 }
 
 test "random games go round in order, and end" (players: PlayerCount, seed: u64) {
-  var game = Game.new(names[..players]), rng = random.new(seed), played = 0
+  var game = new_game(names[..players]), rng = random.new(seed), played = 0
   while game.to_move() is some(seat) {
     expect seat == played % players
-    report = game.play(seat, random_move(edit rng), edit rng) catch _ { continue }
+    report = game.play(seat, random_move(edit rng), outset, edit rng) catch _ { continue }
     played += 1
     expect (report.prospects.sum(prospect => prospect?.chance else 0.0) - 1.0).abs() < 1e-9
       or report.catches.is_empty()

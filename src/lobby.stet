@@ -31,6 +31,8 @@ pub type Lobby {
   clients: Table<ClientId, Client> = Table(),
   rooms: Table<Name, Room> = Table(),
   next_client: ClientId = 1,
+  turn_time: Duration,
+  now: MonotonicTime = MonotonicTime.distant_past(),  // the time by the games' clocks
 }
 
 pub table Refusal | message: Str {
@@ -48,7 +50,9 @@ fn Lobby.visit_tables(edit self, edit visitor: Visitor) {
   @rooms.visit(edit visitor)
 }
 
-pub fn new() -> SharedState<Lobby> { shared_state.new(Lobby {}, Lobby.visit_tables) }
+pub fn new(turn_time: Duration) -> SharedState<Lobby> {
+  shared_state.new(Lobby { turn_time }, Lobby.visit_tables)
+}
 
 // ## Connections
 
@@ -91,7 +95,7 @@ fn Lobby.tell_room(edit self, edit tx: Tx, room: Name, text: Str) {
 
 pub fn Lobby.run(edit self, edit tx: Tx, id: ClientId, command: Command) {
   // **No command makes any move but the one that it names, from its sender's own seat.**
-  claim before Game.play(running, seat, made, _) {
+  claim before Game.play(running, seat, made, _, _) {
     command == :play(made) and (old self).is_seated(id, running, seat)
   }
 
@@ -162,7 +166,7 @@ fn Lobby.leave(edit self, edit tx: Tx, id: ClientId) {
   edit room = @rooms.at_to_edit(room_name)
   member = room.members.remove(room.position_of(id))
   if room.members.is_empty() { return @rooms.remove(room_name) }
-  if edit room.game is some(running) { running.leave(seat_of(running, member)) }
+  if edit room.game is some(running) { running.leave(seat_of(running, member), @now) }
 
   @tell_room(edit tx, room_name, "{member.name} leaves.\n")
   @show_position(edit tx, room_name)
@@ -175,7 +179,7 @@ fn Lobby.start(edit self, edit tx: Tx, room_name: Name) {
   if room.game is not none { fail Refusal.game_under_way }
   if room.members.size < 2 { fail Refusal.too_few_players }
 
-  room.game = Game.new(room.members.map(member => member.name))
+  room.game = Game.new(room.members.map(member => member.name), @turn_time, @now)
   news = "The game begins. The order of play is {room.roster()}.\n"
   room.members.push(room.members.remove(0))  // Someone else goes first next time.
   @tell_room(edit tx, room_name, news)
@@ -201,13 +205,13 @@ spec fn Lobby.is_seated(self, id: ClientId, running: Game, seat: Seat) -> Bool {
 
 fn Lobby.play(edit self, edit tx: Tx, id: ClientId, move: Move) {
   // **A client can move only in its own room's game, and only as the player who has its name.**
-  claim before Game.play(running, seat, made, _) {
+  claim before Game.play(running, seat, made, _, _) {
     made == move and (old self).is_seated(id, running, seat)
   }
 
   // The turn that's told is the one that was just played, with the forecast that its release had.
   claim before narration.turn(_, told_seat, told_move, told) {
-    last Game.play(_, seat, made, _) returned report
+    last Game.play(_, seat, made, _, _) returned report
       and seat == told_seat
       and made == told_move
       and identical(report, told)
@@ -219,13 +223,15 @@ fn Lobby.play(edit self, edit tx: Tx, id: ClientId, move: Move) {
   edit running = room.game else fail Refusal.no_game
   seat = seat_of(running, member)
 
-  // Each release gets a fresh seed, so watching earlier ones doesn't help to predict it.
-  var rng = random.new(Random.bytes(8).load_le64(0))
-  report = running.play(seat, move, edit rng)
+  var rng = fresh_rng()
+  report = running.play(seat, move, @now, edit rng)
   news = narration.turn(running, seat, move, report)
   @tell_room(edit tx, room_name, news)
   @show_position(edit tx, room_name)
 }
+
+// Each release gets a fresh seed, so watching earlier ones doesn't help to predict it.
+fn fresh_rng() -> random.Rng { random.new(Random.bytes(8).load_le64(0)) }
 
 // Tells each player where the game stands, and clears it away if it's over.
 fn Lobby.show_position(edit self, edit tx: Tx, room_name: Name) {
@@ -249,3 +255,33 @@ fn Room.position_of(self, id: ClientId) -> Size {
 }
 
 fn Room.roster(self) -> Text { @members.map(member => member.name).join(", ") }
+
+// ## Clocks
+
+pub fn Lobby.set_time(edit self, now: MonotonicTime) { @now = now }
+
+pub fn Lobby.overdue_rooms(self) -> List<Name> {
+  @rooms.keys_where((_, room) => room.is_overdue(@now))
+}
+
+fn Room.is_overdue(self, now: MonotonicTime) -> Bool {
+  @game is some(running) and running.is_overdue(now)
+}
+
+// Ends the turn in this client's game, if its time is up.
+pub fn Lobby.catch_up(edit self, edit tx: Tx, id: ClientId) {
+  if @clients.get(id)?.room is some(room_name) { @end_overdue_turn(edit tx, room_name) }
+}
+
+// Does nothing unless the room has a game whose turn has run out of time.
+pub fn Lobby.end_overdue_turn(edit self, edit tx: Tx, room_name: Name) {
+  if not @rooms.at(room_name).is_overdue(@now) { return }
+  edit running = @rooms.at_to_edit(room_name).game else panic("an overdue room has a game")
+  seat = running.to_move() else panic("a game that's over is cleared away")
+
+  var rng = fresh_rng()
+  report = running.miss_turn(@now, edit rng)
+  news = narration.turn(running, seat, none, report)
+  @tell_room(edit tx, room_name, news)
+  @show_position(edit tx, room_name)
+}

@@ -19,6 +19,8 @@ type Action =
 // In the first game, each of these is beside the seed of the client with that number.
 const beside_seeds: List<grid.Spot> = [grid.at(9, 5), grid.at(13, 11), grid.at(5, 11)]
 
+fn empty_lobby() -> Lobby { Lobby { turn_time: 120s } }
+
 fn command_for(who: Who, action: Action) -> Command {
   match action {
     :join(is_lab) => :join(if is_lab { "lab" } else { "attic" }, "p{who}")
@@ -46,7 +48,7 @@ fn Lobby.expect_consistent(self) {
 }
 
 test "however clients come and go, no game waits for one who has gone" (steps: List<Step>) {
-  var state = Lobby {}, tx = Tx.for_test()
+  var state = empty_lobby(), tx = Tx.for_test()
   var ids = List.filled_by(5, _ => state.connect())
 
   // Starting in mid-game lets a few steps reach the cases that matter.
@@ -70,7 +72,7 @@ test "however clients come and go, no game waits for one who has gone" (steps: L
 }
 
 test "an outbox that overflows ends with a goodbye, and grows no further" {
-  var state = Lobby {}, tx = Tx.for_test()
+  var state = empty_lobby(), tx = Tx.for_test()
   id = state.connect()
   for _ in 0..200 { state.tell(edit tx, id, "x".repeat(1024)) }
 
@@ -79,7 +81,7 @@ test "an outbox that overflows ends with a goodbye, and grows no further" {
 }
 
 test "a long list of rooms is cut short" {
-  var state = Lobby {}, tx = Tx.for_test()
+  var state = empty_lobby(), tx = Tx.for_test()
   for i in 0..53 { state.run(edit tx, state.connect(), :join("room{i}", "ann")) }
 
   lines = state.list_rooms().lines().map(line => "{line}")
@@ -88,7 +90,7 @@ test "a long list of rooms is cut short" {
 
 // Each room has one client, who's waiting for more.
 fn with_rooms(count: Int) -> SharedState<Lobby> {
-  var state = Lobby {}, tx = Tx.for_test()
+  var state = empty_lobby(), tx = Tx.for_test()
   for i in 0..count { state.run(edit tx, state.connect(), :join("room{i}", "ann")) }
   shared_state.new(state, Lobby.visit_tables)
 }
@@ -124,7 +126,7 @@ test "the list has the first open rooms by name, in whatever order they opened" 
   count: u8,
   seed: u64,
 ) {
-  var state = Lobby {}, tx = Tx.for_test(), rng = random.new(seed)
+  var state = empty_lobby(), tx = Tx.for_test(), rng = random.new(seed)
   lines = List.filled_by(count, i => "room{i.zero_pad(3)}: ann")
   var order = List.filled_by(count, i => i)
   rng.shuffle(edit order)
@@ -140,7 +142,7 @@ test "the list has the first open rooms by name, in whatever order they opened" 
 }
 
 test "the same move in many games feeds a crystal as often as its players were shown" {
-  var state = Lobby {}, tx = Tx.for_test(), caught = 0
+  var state = empty_lobby(), tx = Tx.for_test(), caught = 0
   for i in 0..1000 {
     ids = [state.connect(), state.connect()]
     state.run(edit tx, ids[0], :join("room{i}", "ann"))
@@ -164,7 +166,7 @@ test "the same move in many games feeds a crystal as often as its players were s
 data ModelGame { seats: List<Who>, gone: List<Who> = [], turn: Int = 0 }
 data ModelRoom { waiting: List<Who> = [], game: ModelGame? = none }
 
-type Trial { state: Lobby = Lobby {}, ids: List<ClientId> = [], rooms: List<ModelRoom> }
+type Trial { state: Lobby = empty_lobby(), ids: List<ClientId> = [], rooms: List<ModelRoom> }
 
 const room_names: List<Name> = ["lab", "attic"]
 
@@ -229,7 +231,10 @@ fn Trial.play(edit self, who: Who, move: Move) {
     // The move is tried on a copy, from the seat that the model gives this client.
     seat = model.turn % model.seats.size
     var rehearsal = copy before[room] else panic("the room has a game"), rng = random.new(1)
-    report = rehearsal.play(seat, move, edit rng) catch _ { return expect_refused(heard) }
+    report = rehearsal.play(seat, move, @state.now, edit rng) catch _ {
+      return expect_refused(heard)
+    }
+
     news = heard else panic("the move is legal")
     map = picture.draw(report.dish, rehearsal.players, report.prospects)
     for member in @rooms[room].waiting {

@@ -1,4 +1,4 @@
-// copper --listen HOST:PORT
+// copper --listen HOST:PORT [--turn-seconds N]
 //
 // Serves Copper in a Dish to players who connect with a line-by-line client.
 import cli
@@ -7,15 +7,19 @@ import tasks
 import server/listener
 import ./lobby { Shared }
 import ./talk
+import ./timekeeper
+
+type TurnSeconds = Int where 1 <= it <= 3600
 
 data Options is cli.Cli {
-  listen: net.Address,  // where players connect
+  listen: net.Address,              // where players connect
+  turn_seconds: TurnSeconds = 120,  // how long a turn can last
 }
 
 // The exit code is 2 for a bad option, and 1 for any other failure.
 fn main() {
-  Options { listen: address } = cli.read<Options>("copper")
-  with Shared = lobby.new() {
+  Options { listen: address, turn_seconds } = cli.read<Options>("copper")
+  with Shared = lobby.new(1s * turn_seconds) {
     has_listened = listener.serve(
       address.host,
       address.port,
@@ -23,6 +27,7 @@ fn main() {
       port => Console.line("listening on {address.line_with_port(port)}"),
       connection => talk.handle_connection(edit connection),
       talk.send_goodbye,
+      background: timekeeper.run,
     )
     if not has_listened { tasks.quit(1) }
   }

@@ -7,6 +7,11 @@ fn with_server(scenario: fn()) {
   scenarios.run(main, settings: ["--listen", "127.0.0.1:8090"], scenario)
 }
 
+fn with_turn_seconds(seconds: Int, scenario: fn()) {
+  settings: List<Text> = ["--listen", "127.0.0.1:8090", "--turn-seconds", "{seconds}"]
+  scenarios.run(main, settings: settings.map(word => word[..]), scenario)
+}
+
 // Sends text on the named connection, which stays open, and returns what arrives within a second.
 fn send(connection: Str, text: Str) -> Text {
   write_bytes(connection, text, 1s).bytes().utf8_lossy()
@@ -87,6 +92,12 @@ fn open_inlet(text: Str) -> Text? {
   }
 
   none
+}
+
+// The size of this player's crystal, by the last map in this text.
+fn cells_of(player: Str, text: Str) -> Int {
+  legend = text.split_text(": {player}").list().last() else ""
+  legend.words().filter_map(word => word.to_int()).first() else panic("there's no map")
 }
 
 // Plays a game that has just begun, by choosing inlets.
@@ -268,6 +279,75 @@ fn type_in(connection: Str, text: Str) { _ = write_bytes(connection, text, 0s) }
 
 fn glance(connection: Str) -> Text { write_bytes(connection, "", 1ms).bytes().utf8_lossy() }
 
+test "a turn's time is 1 to 3600 seconds" with scenarios {
+  scenarios.run(main, autostart: false, () => {
+    seconds = each("0", "3601", "soon", "-1", "1.5", "2s")
+    result = scenarios.run_command("--listen 127.0.0.1:8090 --turn-seconds {seconds}")
+    expect result.exit_code == 2 and result.stdout == ""
+  })
+}
+
+// Begins a game in lab, and returns when it began, with its opening still unread.
+fn start_clock(players: [Str]) -> Int {
+  gather("lab", players)
+  began = scenarios.now()
+  type_in(players[0], "start\n")
+  began
+}
+
+test "a missed turn has a release into the dish as it stood, and the game goes on" with scenarios {
+  with_turn_seconds(2, () => {
+    began = start_clock(["ann", "bob"])
+    wait_until(began + 1700)
+    opening = glance("ann")
+    expect not opening.contains("runs out") and not glance("bob").contains("runs out")
+
+    wait_until(began + 2200)
+    news = glance("ann")
+    lines = news.lines()
+    expect lines[1..3]
+      == ["ann runs out of time.", "Before the release, the chances from any open inlet are:"]
+    expect lines[3..23] == opening.lines()[3..23]
+    expect cells_of("ann", opening) == 1 and opening.count(" 50% chance") == 2
+    expect lines[23..26].all(line => line.starts_with("A particle from inlet "))
+    expect lines[27].starts_with("Turn 2 of 24.") and lines[48..] == ["Waiting for bob."]
+    expect cells_of("ann", news) + cells_of("bob", news) == 5
+
+    theirs = glance("bob").lines()
+    expect theirs[..48] == lines[..48] and theirs[48].starts_with("Your turn, bob (b):")
+    expect send("ann", "grow f10\n") == "Refused: It isn't your turn.\n"
+  })
+}
+
+test "looks, refusals, half a line and another's leaving add no time" with scenarios {
+  with_turn_seconds(4, () => {
+    began = start_clock(["ann", "bob", "cy"])
+    for second in 0..3 {
+      wait_until(began + second * 1000 + 500)
+      expect send("ann", "look\ngrow a1\n").contains("Refused: ")
+    }
+
+    type_in("ann", "gro")
+    wait_until(began + 3000)
+    type_in("cy", "leave\n")
+    wait_until(began + 3800)
+    expect not glance("bob").contains("runs out")
+    wait_until(began + 4200)
+    expect glance("bob").starts_with("\nann runs out of time.\n")
+  })
+}
+
+test "when the mover leaves, the next player has a whole turn" with scenarios {
+  with_turn_seconds(4, () => {
+    began = start_clock(["ann", "bob", "cy"])
+    wait_until(began + 3000)
+    type_in("ann", "leave\n")
+    expect last_line(receive("bob")).starts_with("Your turn, bob (b):")
+    wait_until(began + 6000)
+    expect send("bob", "inlet 1\n").starts_with("\nbob chooses inlet 1.\n")
+  })
+}
+
 // What a player can do that isn't a move.
 type Antic = looks | is_refused | types_half_a_line | types_on_and_on | stops_reading | leaves
 
@@ -357,27 +437,28 @@ test "another game is played out while clients stall in every way" with scenario
 
 test "a player who has typed half a line still hears the game, and can finish it later"
     with scenarios {
-  with_server(() => {
+  with_turn_seconds(3600, () => {
     begin_game("lab", ["ann", "bob"])
     expect send("bob", "inl") == ""
+    wait(59m)
     _ = send("ann", "grow f10\n")
     expect last_line(receive("bob")).starts_with("Your turn, bob (b):")
 
-    wait(3h)
+    wait(59m)
     expect send("bob", "et 3\n").starts_with("\nbob chooses inlet 3.\n")
   })
 }
 
 test "a player who is partway through an overlong line hears their game start, and stays in it"
     with scenarios {
-  with_server(() => {
+  with_turn_seconds(3600, () => {
     gather("lab", ["ann", "bob"])
     _ = send("bob", "x".repeat(300))
     _ = send("ann", "start\n")
     expect last_line(receive("bob")) == "Waiting for ann."
 
-    wait(3h)
-    expect last_line(send("ann", "grow f10\n")) == "Waiting for bob."
+    wait(170m)  // Each of them misses a turn.
+    expect last_line(send("ann", "inlet 7\n")) == "Waiting for bob."
     expect send("bob", "\n").ends_with("inlet NUMBER.\nRefused: That line is too long.\n")
   })
 }
@@ -421,16 +502,16 @@ test "a client that's silent for an hour loses its place" with scenarios {
   })
 }
 
-test "a player in a game can be silent for any time" with scenarios {
-  with_server(() => {
+test "a player in a game can be silent for hours" with scenarios {
+  with_turn_seconds(3600, () => {
     begin_game("lab", ["ann", "bob"])
-    wait(3h)
-    expect last_line(send("ann", "grow f10\n")) == "Waiting for bob."
+    wait(170m)  // Each of them misses a turn.
+    expect last_line(send("ann", "inlet 7\n")) == "Waiting for bob."
   })
 }
 
 test "a player who waited hours for a slow opponent can start the next game" with scenarios {
-  with_server(() => {
+  with_turn_seconds(3600, () => {
     begin_game("lab", ["ann", "bob"])
     wait(2h)
     _ = send("ann", "leave\njoin lab ann\n")
@@ -450,7 +531,7 @@ type Spell =
 test "a client is dropped just when an hour has passed since its last line or game" (
   spells: [Spell; 4],
 ) with scenarios {
-  with_server(() => {
+  with_turn_seconds(3600, () => {
     gather("lab", ["ann"])
     for spell in spells {
       match spell {
@@ -463,7 +544,9 @@ test "a client is dropped just when an hour has passed since its last line or ga
           _ = send("bob", "join lab bob\nstart\n")
           wait(1m * lasts)
           close("bob")
-          expect last_line(receive("ann")) == "ann wins with 1 cell. Type start to play again."
+          news = receive("ann")
+          size = cells_of("ann", news).with_noun("cell", "cells")
+          expect last_line(news) == "ann wins with {size}. Type start to play again."
         }
       }
     }

@@ -6,13 +6,15 @@ import ./grid
 import ./particles { Entry }
 import ./picture
 
-// The move, the forecast that was made for its release, and where each particle ended.
-pub fn turn(game: Game, seat: Seat, move: Move, report: Report) -> Text {
+// The move if there was one, the forecast that was made for its release, and where each particle
+// ended.
+pub fn turn(game: Game, seat: Seat, move: Move?, report: Report) -> Text {
   claim before picture.draw(board, _, prospects) {
     identical(board, report.dish) and identical(prospects, report.prospects)
   }
 
-  var text = "\n{game.players[seat].name} {describe_move(move)}.\n"
+  action = if move is some(made) { describe_move(made) } else { "runs out of time" }
+  var text = "\n{game.players[seat].name} {action}.\n"
   if report.catches.is_empty() { return text + "That covers the last inlet.\n" }
 
   text.add("Before the release, the chances from {describe_entry(report.entry)} are:\n")

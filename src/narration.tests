@@ -1,6 +1,6 @@
 import random
 import ./particles { Catch }
-import ./samples { spot }
+import ./samples { new_game, outset, spot }
 
 const names: List<Text> = ["ann", "bob", "cy"]
 
@@ -9,7 +9,7 @@ fn report_of(game: Game, catches: [Catch]) -> Report {
 }
 
 test "a turn says where each particle came from, who caught it and where" {
-  game = Game.new(names)
+  game = new_game(names)
   report = report_of(game, [
     Catch { inlet: 2, spot: spot("n12"), owner: 1 },
     Catch { inlet: 7, spot: spot("a7"), owner: 2 },
@@ -29,10 +29,10 @@ test "a turn says where each particle came from, who caught it and where" {
 test "the result names everyone who has the largest crystal" {
   var ties = 0
   for seed in 0..60 {
-    var game = Game.new(names), rng = random.new(seed)
+    var game = new_game(names), rng = random.new(seed)
     while game.to_move() is some(seat) {
       open = particles.open_inlets(game.dish, :any_inlet)
-      _ = game.play(seat, :inlet(open[rng.below(open.size)]), edit rng)
+      _ = game.play(seat, :inlet(open[rng.below(open.size)]), outset, edit rng)
     }
 
     sizes = List.filled_by(3, seat => game.dish.cells.count(cell => cell == :crystal(seat)))

@@ -7,6 +7,7 @@ import ./dish
 import ./game
 import ./lobby { ClientId, Shared }
 import ./protocol
+import ./timekeeper
 
 const max_line_size = 256
 const idle_timeout = 1h
@@ -26,6 +27,7 @@ unique type Session { id: ClientId } cleanup disconnect(id)
 fn disconnect(id: ClientId) {
   // A shutdown closes connections one at a time, which mustn't hand a game to whoever is last.
   if listener.is_draining() { return }
+  timekeeper.catch_up(id)
   shared_state.change(Shared, (state, tx) => state.disconnect(edit tx, id))
 }
 
@@ -76,6 +78,7 @@ pub fn handle_connection(edit connection: listener.Connection) {
 
 fn run_line(id: ClientId, line: [u8]) {
   command = protocol.parse(line) catch mistyped { return refuse(id, mistyped.hint) }
+  timekeeper.catch_up(id)
   shared_state.change(Shared, (state, tx) => state.run(edit tx, id, command)) catch refusal {
     refuse(id, match refusal {
       lobby.Refusal(reason) => reason.message
