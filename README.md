@@ -59,6 +59,8 @@ Each turn has the full time, counted from its start. Nothing restarts or pauses 
 
 If your time runs out, the turn goes on without your move: the chances are printed, three particles enter at any open inlet, and it counts as one of the 24. You stay in the game, and can still win it. A move that comes too late is refused.
 
+If you run out of time on two of your own turns in a row, it's as if you had typed `leave`. That turn has no release, and you stay connected.
+
 ## What's proved
 **The dish**
 - Every crystal cell is connected to its owner's seed, by cells of the same crystal. No turn removes a cell or changes its owner.

@@ -10,7 +10,11 @@ pub const max_baffle_length = 3
 
 pub type Move = grow(Spot) | baffle(from: Spot, to: Spot) | inlet(Inlet)
 
-pub data Player { name: Text, has_left: Bool = false }
+pub data Player {
+  name: Text,
+  has_left: Bool = false,
+  missed_last_turn: Bool = false,  // They ran out of time on their own latest turn.
+}
 
 pub type Game {
   pub readonly dish: Dish,
@@ -129,7 +133,11 @@ pub fn Game.play(edit self, seat: Seat, move: Move, now: MonotonicTime, edit rng
 
   // **The turn goes to the next player who's still there.**
   claim if succeeds {
-    @has_skipped_from(old @turn + 1) and @players == old @players
+    @has_skipped_from(old @turn + 1)
+      and @players == (old @players).with_item_at(seat, Player {
+        ..(old @players)[seat],
+        missed_last_turn: false,
+      })
   }
 
   // **A move does just what was asked.**
@@ -168,11 +176,13 @@ pub fn Game.play(edit self, seat: Seat, move: Move, now: MonotonicTime, edit rng
   if @to_move() != seat or @is_overdue(now) { fail Refusal.not_your_turn }
   var next = copy @dish
   entry = make_move(edit next, seat, move)
+  @players[seat].missed_last_turn = false
   @finish_turn(next, entry, now, edit rng)
 }
 
 // Ends a turn whose time has run out. It has its release, but no move.
-pub fn Game.miss_turn(edit self, now: MonotonicTime, edit rng: Rng) -> Report {
+pub fn Game.miss_turn(edit self, seat: Seat, now: MonotonicTime, edit rng: Rng) -> Report {
+  @players[seat].missed_last_turn = true
   @finish_turn(copy @dish, :any_inlet, now, edit rng)
 }
 

@@ -26,7 +26,7 @@ test "a move is in time until the deadline, and a missed turn has a release" {
   expect game.play(1, :inlet(1), deadline, edit rng) fails Refusal.not_your_turn
 
   before = copy game.dish
-  report = game.miss_turn(deadline, edit rng)
+  report = game.miss_turn(1, deadline, edit rng)
   expect report.dish == before and report.entry == :any_inlet and report.catches.size == 3
   expect game.turn == 2 and game.deadline == deadline + 120s
 }

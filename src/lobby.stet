@@ -106,11 +106,7 @@ pub fn Lobby.run(edit self, edit tx: Tx, id: ClientId, command: Command) {
     :start => @start(edit tx, @room_of(id))
     :look(entry) => @tell(edit tx, id, @look(id, entry))
     :play(move) => @play(edit tx, id, move)
-    :leave => {
-      room_name = @room_of(id)
-      @leave(edit tx, id)
-      @tell(edit tx, id, "You leave {room_name}.\n")
-    }
+    :leave => @show_out(edit tx, id, @room_of(id))
     :quit => {
       @tell(edit tx, id, "Goodbye.\n")
       @clients.at_to_edit(id).outbox.is_last = true
@@ -159,6 +155,12 @@ fn Lobby.join(edit self, edit tx: Tx, id: ClientId, room_name: Name, name: Name)
 
   @clients.at_to_edit(id).room = room_name
   @tell_room(edit tx, room_name, news + advice)
+}
+
+// The client leaves its room, and stays connected.
+fn Lobby.show_out(edit self, edit tx: Tx, id: ClientId, room_name: Name) {
+  @leave(edit tx, id)
+  @tell(edit tx, id, "You leave {room_name}.\n")
 }
 
 fn Lobby.leave(edit self, edit tx: Tx, id: ClientId) {
@@ -254,6 +256,11 @@ fn Room.position_of(self, id: ClientId) -> Size {
   @members.find_where(member => member.client == id) else panic("a client is a member of its room")
 }
 
+fn Room.client_named(self, name: Str) -> ClientId {
+  @members.first_where(member => member.name == name)?.client
+    else panic("a player who hasn't left is a member")
+}
+
 fn Room.roster(self) -> Text { @members.map(member => member.name).join(", ") }
 
 // ## Clocks
@@ -276,11 +283,18 @@ pub fn Lobby.catch_up(edit self, edit tx: Tx, id: ClientId) {
 // Does nothing unless the room has a game whose turn has run out of time.
 pub fn Lobby.end_overdue_turn(edit self, edit tx: Tx, room_name: Name) {
   if not @rooms.at(room_name).is_overdue(@now) { return }
-  edit running = @rooms.at_to_edit(room_name).game else panic("an overdue room has a game")
+  edit room = @rooms.at_to_edit(room_name)
+  edit running = room.game else panic("an overdue room has a game")
   seat = running.to_move() else panic("a game that's over is cleared away")
+  player = running.players[seat]
+  if player.missed_last_turn {
+    id = room.client_named(player.name)
+    @tell_room(edit tx, room_name, "\n{player.name} runs out of time again.\n")
+    return @show_out(edit tx, id, room_name)
+  }
 
   var rng = fresh_rng()
-  report = running.miss_turn(@now, edit rng)
+  report = running.miss_turn(seat, @now, edit rng)
   news = narration.turn(running, seat, none, report)
   @tell_room(edit tx, room_name, news)
   @show_position(edit tx, room_name)

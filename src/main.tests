@@ -348,6 +348,76 @@ test "when the mover leaves, the next player has a whole turn" with scenarios {
   })
 }
 
+// Reads until this text comes, which it should within a turn of two seconds.
+fn read_until(connection: Str, text: Str) -> Text {
+  reply = write_bytes_until(connection, "", 3s, so_far => so_far.bytes().contains(text))
+  expect reply.bytes().contains(text)
+  reply.bytes().utf8_lossy()
+}
+
+test "a player who runs out of time twice in a row leaves, and stays connected" with scenarios {
+  with_turn_seconds(2, () => {
+    _ = start_clock(["ann", "bob"])
+    _ = send("ann", "grow f10\n")
+    _ = read_until("ann", "bob runs out of time.\n")
+    _ = send("ann", "inlet 7\n")
+
+    news = read_until("ann", "Game over")
+    expect news.starts_with("\nbob runs out of time again.\nbob leaves.\n\nThe final dish:\n")
+    size = cells_of("ann", news)
+    expect size + cells_of("bob", news) == 12
+    expect news.contains("Game over: everyone else has left.\nann wins with {size} cells.")
+    expect receive("bob").ends_with("\nbob runs out of time again.\nYou leave lab.\n")
+    expect send("bob", "join attic bob\n").starts_with("bob joins attic.")
+  })
+}
+
+test "a move between two misses keeps a player in the game" with scenarios {
+  with_turn_seconds(2, () => {
+    _ = start_clock(["ann", "bob"])
+    _ = send("ann", "inlet 1\n")
+    _ = read_until("ann", "bob runs out of time.\n")
+    _ = send("ann", "inlet 2\n")
+    _ = send("bob", "inlet 3\n")
+    _ = send("ann", "inlet 4\n")
+
+    news = read_until("ann", "bob runs out of time.\n")
+    expect news.contains("Turn 7 of 24") and not news.contains("(left)")
+    expect last_line(send("ann", "inlet 5\n")) == "Waiting for bob."
+  })
+}
+
+test "the last turn can be missed, and that isn't held against the next game" with scenarios {
+  with_turn_seconds(2, () => {
+    players = ["ann", "bob"]
+    _ = start_clock(players)
+    var seen = receive("ann")
+    for turn in 0..23 {
+      inlet = open_inlet(seen) else panic("the game ended early")
+      seen = send(players[turn % 2], "inlet {inlet}\n")
+    }
+
+    news = read_until("ann", "Game over")
+    expect news.starts_with("\nbob runs out of time.\n") and news.count("A particle from") == 3
+    (of_ann, of_bob) = (cells_of("ann", news), cells_of("bob", news))
+    winner = if of_ann == of_bob {
+      "ann and bob share"
+    } else if of_ann > of_bob {
+      "ann wins"
+    } else {
+      "bob wins"
+    }
+
+    expect news.contains("Game over: that was the last turn.\n{winner} ")
+
+    _ = receive("bob")
+    wait(5s)
+    expect glance("ann") == "" and glance("bob") == ""
+    _ = send("ann", "start\n")
+    expect read_until("ann", "Turn 2 of 24").starts_with("\nbob runs out of time.\n")
+  })
+}
+
 // What a player can do that isn't a move.
 type Antic = looks | is_refused | types_half_a_line | types_on_and_on | stops_reading | leaves
 
@@ -520,13 +590,13 @@ test "a player who waited hours for a slow opponent can start the next game" wit
   })
 }
 
-type UnderAnHour = Int where 0 <= it <= 58  // in minutes
-type UpToADay = Int where 0 <= it <= 24 * 60
+type UnderAnHour = Int where 0 <= it <= 58       // in minutes
+type UnderThreeHours = Int where 0 <= it <= 178  // Two silent players' game lasts three turns.
 
 // How a client spends some time. None of these has an hour of silence outside a game.
 type Spell =
   | speaks_after(UnderAnHour)
-  | sits_through_game(starts_after: UnderAnHour, lasts: UpToADay)
+  | sits_through_game(starts_after: UnderAnHour, lasts: UnderThreeHours)
 
 test "a client is dropped just when an hour has passed since its last line or game" (
   spells: [Spell; 4],
@@ -555,6 +625,26 @@ test "a client is dropped just when an hour has passed since its last line or ga
     expect receive("ann") == ""
     wait(2m)
     expect receive("ann") == "You've been silent for an hour. Goodbye.\n"
+  })
+}
+
+test "when the clock ends a game of hours, both players have an hour from then" with scenarios {
+  with_turn_seconds(3600, () => {
+    players = ["ann", "bob"]
+    begin_game("lab", players)
+    for _ in 0..3 {
+      wait(59m)
+      wait(1m)  // A long wait moves in jumps, which would blur the deadline.
+    }
+
+    expect receive("ann").ends_with("ann runs out of time again.\nYou leave lab.\n")
+    expect receive("bob").contains("Game over")
+    wait(59m)
+    for player in players { expect receive(player) == "" }
+    wait(2m)
+    for player in players {
+      expect receive(player) == "You've been silent for an hour. Goodbye.\n"
+    }
   })
 }
 
