@@ -55,7 +55,7 @@ The server then prints every crystal's chance of catching the next particle, rel
 `look` shows the map again, and `look 3` shows the chances from inlet 3 alone. Neither uses your turn. The other commands are `help`, `rooms`, `leave` and `quit`.
 
 ### The clock
-Each turn has the full time, counted from its start. Nothing restarts or pauses it: not `look`, a refused move or another player's leaving.
+Each turn has the full time, counted from its start, and the line after "Your turn" says how many seconds are left. Nothing restarts or pauses it: not `look`, a refused move or another player's leaving.
 
 If your time runs out, the turn goes on without your move: the chances are printed, three particles enter at any open inlet, and it counts as one of the 24. You stay in the game, and can still win it. A move that comes too late is refused.
 

@@ -123,6 +123,11 @@ pub fn Game.to_move(self) -> Seat? {
 
 pub fn Game.is_overdue(self, now: MonotonicTime) -> Bool { now >= @deadline }
 
+// Rounded up, so that a player who can still move is never told 0.
+pub fn Game.seconds_left(self, now: MonotonicTime) -> Int {
+  (@deadline - now).round_up(1s).seconds()
+}
+
 // Makes a move, and then releases the particles.
 pub fn Game.play(edit self, seat: Seat, move: Move, now: MonotonicTime, edit rng: Rng) -> Report {
   // **A move is accepted exactly when it's legal, in turn and in time,** and a refused one changes

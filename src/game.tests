@@ -94,7 +94,7 @@ test "a move that covers the last inlet ends the game, with no release" {
   report = game.play(0, move, outset, edit rng)
   expect narration.turn(game, 0, move, report)
     == "\nann adds a cell at a13.\nThat covers the last inlet.\n"
-  expect narration.prompt(game, 0)
+  expect narration.prompt(game, 0, outset)
     == "Game over: every inlet is covered.\nbob wins with 32 cells. Type start to play again.\n"
 }
 

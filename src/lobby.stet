@@ -194,7 +194,7 @@ fn Lobby.look(self, id: ClientId, entry: Entry) -> Text {
   if entry is :only(inlet) { game.check_open(running.dish, inlet) }
 
   seat = seat_of(running, room.members[room.position_of(id)])
-  narration.position(running, entry) + narration.prompt(running, seat)
+  narration.position(running, entry) + narration.prompt(running, seat, @now)
 }
 
 spec fn Lobby.is_seated(self, id: ClientId, running: Game, seat: Seat) -> Bool {
@@ -241,7 +241,8 @@ fn Lobby.show_position(edit self, edit tx: Tx, room_name: Name) {
   running = room.game else return
   position = narration.position(running, :any_inlet)
   for member in room.members {
-    @tell(edit tx, member.client, position + narration.prompt(running, seat_of(running, member)))
+    prompt = narration.prompt(running, seat_of(running, member), @now)
+    @tell(edit tx, member.client, position + prompt)
   }
 
   if running.ending() is not none { @rooms.at_to_edit(room_name).game = none }

@@ -269,9 +269,10 @@ fn Trial.expect_prompts(edit self, room: Int, heard: [Text]) {
     } else if is_over {
       expect ending.ends_with("Type start to play again.")
     } else if who == model.mover() {
-      expect ending.starts_with(
-        "Your turn, p{who} ({"abcd".char_list()[model.turn % model.seats.size]}):"
-      )
+      expect ending == "You have 120 seconds."
+      expect heard[who].lines()
+        .last_items(2)[0]
+        .starts_with("Your turn, p{who} ({"abcd".char_list()[model.turn % model.seats.size]}):")
     } else {
       expect ending == "Waiting for p{model.mover()}."
     }

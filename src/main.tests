@@ -81,6 +81,12 @@ fn begin_game(room: Str, players: [Str]) {
 
 fn last_line(text: Str) -> Text { text.lines().last() else "" }
 
+// The line before the one that ends this text by saying how much time is left.
+fn turn_line(text: Str) -> Text {
+  expect last_line(text).starts_with("You have ")
+  text.lines().last_items(2)[0]
+}
+
 // The number of an inlet that the last map in this text shows as open, if there is one.
 fn open_inlet(text: Str) -> Text? {
   map = text.split_text("   a b c d e f").list().last() else ""
@@ -121,7 +127,7 @@ test "a game needs a room and two players, and can't be joined once it starts" w
 
     gather("lab", ["bob"])
     expect last_line(send("bob", "start\n")) == "Waiting for ann."
-    expect last_line(receive("ann")).starts_with("Your turn, ann (a):")
+    expect turn_line(receive("ann")).starts_with("Your turn, ann (a):")
     expect send("bob", "start\n") == "Refused: That room's game has already started.\n"
     expect send("cy", "join lab cy\n").ends_with("Refused: That room's game has already started.\n")
   })
@@ -150,7 +156,7 @@ test "a player can look at any open inlet's chances, without using a turn" with 
 
     preview = send("ann", "look 7\n")
     expect preview.starts_with("\nTurn 1 of 24. The chances from inlet 7 are:\n")
-    expect last_line(preview).starts_with("Your turn")
+    expect turn_line(preview).starts_with("Your turn")
     expect receive("bob") == ""
     expect send("ann", "inlet 7\n").lines()[3..23] == preview.lines()[2..22]
   })
@@ -224,20 +230,20 @@ test "in a room's second game, each player has their new seat's turn and crystal
     expect ["a: bob, 1 cell", "b: cy, 1 cell", "c: ann, 1 cell"].all(line => opening.contains(line))
     expect last_line(opening) == "Waiting for bob."
     expect send("ann", "grow j6\n") == "Refused: It isn't your turn.\n"
-    expect last_line(receive("bob")).starts_with("Your turn, bob (a):")
+    expect turn_line(receive("bob")).starts_with("Your turn, bob (a):")
 
     // Bob had the seed at m12, and now has the one at j7.
     expect send("bob", "grow n12\n")
       == "Refused: A new cell has to share a side with your crystal.\n"
     grown = send("bob", "grow j6\n").lines()
     expect grown[1] == "bob adds a cell at j6." and grown[4].ends_with("a: bob, 2 cells")
-    expect last_line(receive("cy")).starts_with("Your turn, cy (b):")
+    expect turn_line(receive("cy")).starts_with("Your turn, cy (b):")
 
     close("cy")
     news = receive("ann")
-    expect news.contains("b: cy (left)") and last_line(news).starts_with("Your turn, ann (c):")
+    expect news.contains("b: cy (left)") and turn_line(news).starts_with("Your turn, ann (c):")
     expect send("ann", "baffle c4 e4\n").starts_with("\nann sets a baffle from c4 to e4.\n")
-    expect last_line(receive("bob")).starts_with("Your turn, bob (a):")
+    expect turn_line(receive("bob")).starts_with("Your turn, bob (a):")
   })
 }
 
@@ -247,7 +253,7 @@ test "a game goes on without a player who disconnects, until one is left" with s
     close("ann")
     news = receive("bob")
     expect news.starts_with("ann leaves.\n") and news.contains("a: ann (left), 1 cell")
-    expect last_line(news).starts_with("Your turn, bob (b):")
+    expect turn_line(news).starts_with("Your turn, bob (b):")
 
     close("bob")
     expect receive("cy").ends_with(
@@ -295,6 +301,17 @@ fn start_clock(players: [Str]) -> Int {
   began
 }
 
+test "the mover is told how long they have, as the turn begins and when they look" with scenarios {
+  with_server(() => {
+    began = start_clock(["ann", "bob"])
+    expect receive("ann").ends_with("inlet NUMBER.\nYou have 120 seconds.\n")
+    expect last_line(receive("bob")) == "Waiting for ann."
+
+    wait_until(began + 30_500)
+    expect last_line(send("ann", each("look\n", "look 3\n"))) == "You have 90 seconds."
+  })
+}
+
 test "a missed turn has a release into the dish as it stood, and the game goes on" with scenarios {
   with_turn_seconds(2, () => {
     began = start_clock(["ann", "bob"])
@@ -315,6 +332,7 @@ test "a missed turn has a release into the dish as it stood, and the game goes o
 
     theirs = glance("bob").lines()
     expect theirs[..48] == lines[..48] and theirs[48].starts_with("Your turn, bob (b):")
+    expect theirs[49..] == ["You have 2 seconds."]
     expect send("ann", "grow f10\n") == "Refused: It isn't your turn.\n"
   })
 }
@@ -330,6 +348,7 @@ test "looks, refusals, half a line and another's leaving add no time" with scena
     type_in("ann", "gro")
     wait_until(began + 3000)
     type_in("cy", "leave\n")
+    expect last_line(receive("ann")) == "You have 1 second."
     wait_until(began + 3800)
     expect not glance("bob").contains("runs out")
     wait_until(began + 4200)
@@ -342,7 +361,7 @@ test "when the mover leaves, the next player has a whole turn" with scenarios {
     began = start_clock(["ann", "bob", "cy"])
     wait_until(began + 3000)
     type_in("ann", "leave\n")
-    expect last_line(receive("bob")).starts_with("Your turn, bob (b):")
+    expect last_line(receive("bob")) == "You have 4 seconds."
     wait_until(began + 6000)
     expect send("bob", "inlet 1\n").starts_with("\nbob chooses inlet 1.\n")
   })
@@ -512,7 +531,7 @@ test "a player who has typed half a line still hears the game, and can finish it
     expect send("bob", "inl") == ""
     wait(59m)
     _ = send("ann", "grow f10\n")
-    expect last_line(receive("bob")).starts_with("Your turn, bob (b):")
+    expect turn_line(receive("bob")).starts_with("Your turn, bob (b):")
 
     wait(59m)
     expect send("bob", "et 3\n").starts_with("\nbob chooses inlet 3.\n")
@@ -529,7 +548,8 @@ test "a player who is partway through an overlong line hears their game start, a
 
     wait(170m)  // Each of them misses a turn.
     expect last_line(send("ann", "inlet 7\n")) == "Waiting for bob."
-    expect send("bob", "\n").ends_with("inlet NUMBER.\nRefused: That line is too long.\n")
+    expect send("bob", "\n")
+      .ends_with("inlet NUMBER.\nYou have 3600 seconds.\nRefused: That line is too long.\n")
   })
 }
 

@@ -62,11 +62,17 @@ pub fn position(game: Game, entry: Entry) -> Text {
 }
 
 // What this player is waiting for, or how the game came out.
-pub fn prompt(game: Game, reader: Seat) -> Text {
+pub fn prompt(game: Game, reader: Seat, now: MonotonicTime) -> Text {
   seat = game.to_move() else return result(game)
   name = game.players[seat].name
   if seat != reader { return "Waiting for {name}.\n" }
   "Your turn, {name} ({picture.letter(seat)}): grow SPOT, baffle SPOT SPOT or inlet NUMBER.\n"
+    + "You have {seconds(game.seconds_left(now))}.\n"
+}
+
+// `with_noun` would put a comma in 3600.
+pub fn seconds(count: Int) -> Text {
+  if count == 1 { "1 second" } else { "{count} seconds" }
 }
 
 fn result(game: Game) -> Text {

@@ -26,6 +26,21 @@ test "a turn says where each particle came from, who caught it and where" {
   ]
 }
 
+test "only the mover is told the time, in whole seconds rounded up" {
+  game = new_game(names)
+  (spent, told) = each(
+    (0s, "120 seconds"),
+    (1s - 1us, "120 seconds"),
+    (1s, "119 seconds"),
+    (119s - 1us, "2 seconds"),
+    (119s, "1 second"),
+    (120s - 1us, "1 second"),
+  )
+
+  expect prompt(game, 0, outset + spent).ends_with("inlet NUMBER.\nYou have {told}.\n")
+  expect prompt(game, 1, outset + spent) == "Waiting for ann.\n"
+}
+
 test "the result names everyone who has the largest crystal" {
   var ties = 0
   for seed in 0..60 {
@@ -43,7 +58,7 @@ test "the result names everyone who has the largest crystal" {
       else => "{winners.join(" and ")} share the win, with {most} cells each"
     }
 
-    expect prompt(game, 0)
+    expect prompt(game, 0, outset)
       == "Game over: that was the last turn.\n{outcome}. Type start to play again.\n"
     if winners.size > 1 { ties += 1 }
   }

@@ -41,7 +41,7 @@ fn play_game(port: net.Port, room: Int) {
   clients[0].add("start\n".bytes)
   for turn in 0..24 {
     client = clients[turn % players_per_room]
-    _ = read_until(client, ["inlet NUMBER.\n"])
+    _ = read_until(client, [" seconds.\n"])
     reply = take_turn(client, "p{(turn + 1) % players_per_room}")
     if not reply.contains("Before the release") { panic("no forecast in: {reply}") }
     if reply.contains("Game over") { return }
