@@ -59,7 +59,7 @@ Each turn has the full time, counted from its start, and the line after "Your tu
 
 If your time runs out, the turn goes on without your move: the chances are printed, three particles enter at any open inlet, and it counts as one of the 24. You stay in the game, and can still win it. A move that comes too late is refused.
 
-If you run out of time on two of your own turns in a row, it's as if you had typed `leave`. That turn has no release, and you stay connected.
+If you run out of time on two of your own turns in a row, it's as if you had typed `leave`. That turn has no release, and you stay connected. No clock runs during a shutdown.
 
 ## What's proved
 **The dish**

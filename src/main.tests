@@ -696,6 +696,26 @@ test "a shutdown doesn't hand the game to a player who was partway through a lin
   })
 }
 
+test "no clock runs during a shutdown" with scenarios {
+  with_turn_seconds(2, () => {
+    began = start_clock(["ann", "bob"])
+
+    // Half a line keeps each connection open into the shutdown, and past the deadline.
+    type_in("ann", "loo")
+    type_in("bob", "loo")
+    wait_until(began + 1200)
+    _ = glance("ann")
+    _ = glance("bob")
+    (of_ann, of_bob) = during_shutdown(() => {
+      wait_until(began + 2500)
+      (send("ann", "k\ngrow f10\n"), receive("bob"))
+    })
+
+    expect of_ann.contains("You have 1 second.\n\nann adds a cell at f10.\n")
+    expect not of_ann.contains("runs out") and not of_bob.contains("runs out")
+  })
+}
+
 table Typing  | text: Str {
   nothing     | ""
   half_a_line | "loo"

@@ -1,6 +1,7 @@
 // Gives the lobby the time, and ends the turns that have run out of it.
 import shared_state
 import tasks
+import server/listener
 import ./lobby { ClientId, Shared }
 
 const tick = 100ms
@@ -32,6 +33,9 @@ pub fn catch_up(id: ClientId) {
   shared_state.change(Shared, (state, tx) => state.catch_up(edit tx, id))
 }
 
+// Time stands still in a shutdown, so that the clock can't hand anyone a game that's being
+// abandoned.
 fn update_time() {
+  if listener.is_draining() { return }
   shared_state.change(Shared, (state, _) => state.set_time(Clock.monotonic()))
 }
