@@ -100,7 +100,7 @@ pub fn Lobby.run(edit self, edit tx: Tx, id: ClientId, command: Command) {
   }
 
   match command {
-    :help => @tell(edit tx, id, protocol.help)
+    :help => @tell(edit tx, id, protocol.help(@turn_time))
     :rooms => @tell(edit tx, id, @list_rooms())
     :join(room, player) => @join(edit tx, id, room, player)
     :start => @start(edit tx, @room_of(id))

@@ -488,10 +488,11 @@ test "a blank, mistyped or overlong line leaves the connection open" with scenar
 }
 
 test "help fits a terminal, and quit closes the connection" with scenarios {
-  with_server(() => {
+  with_turn_seconds(3600, () => {
     gather("lab", ["ann", "bob"])
     help = send("ann", "help\n").lines()
     expect 10 < help.size < 24 and help.all(line => line.size <= 80)
+    expect help.any(line => line.starts_with("A turn has 3600 seconds on its clock."))
 
     reply = write_bytes("ann", "quit\nstart\n", 1s)
     expect reply.bytes() == "Goodbye.\n" and reply.is_closed()
