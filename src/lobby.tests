@@ -1,4 +1,5 @@
 import random { Rng }
+import ./forecast { forecast }
 import ./grid
 import ./picture
 import ./talk
@@ -160,10 +161,17 @@ test "the same move in many games feeds a crystal as often as its players were s
 }
 
 // ## Against a plain model
-// The model knows who is where, who has which seat and whose turn it is. Particles fall at random,
-// so it takes each dish from the lobby.
+// The model knows who is where, who has which seat, whose turn it is and how long they have.
+// Particles fall at random, so it takes each dish from the lobby.
 
-data ModelGame { seats: List<Who>, gone: List<Who> = [], turn: Int = 0 }
+data ModelGame {
+  seats: List<Who>,
+  gone: List<Who> = [],
+  turn: Int = 0,
+  spent_ms: Int = 0,       // of this turn
+  missed: List<Int> = [],  // the turns that ran out of time
+}
+
 data ModelRoom { waiting: List<Who> = [], game: ModelGame? = none }
 
 type Trial { state: Lobby = empty_lobby(), ids: List<ClientId> = [], rooms: List<ModelRoom> }
@@ -171,6 +179,11 @@ type Trial { state: Lobby = empty_lobby(), ids: List<ClientId> = [], rooms: List
 const room_names: List<Name> = ["lab", "attic"]
 
 fn ModelGame.mover(self) -> Who { @seats[@turn % @seats.size] }
+
+fn ModelGame.next_turn(edit self) {
+  @turn += 1
+  @spent_ms = 0
+}
 
 fn Trial.new() -> Trial {
   var trial = Trial { rooms: [ModelRoom {}, ModelRoom {}] }
@@ -190,6 +203,10 @@ fn Trial.send(edit self, who: Who, command: Command) -> List<Text>? {
     return none
   }
 
+  @take_news()
+}
+
+fn Trial.take_news(edit self) -> List<Text> {
   var heard = List<Text>()
   for id in copy @ids { heard.push(@state.take_outbox(id).text) }
   heard
@@ -242,7 +259,7 @@ fn Trial.play(edit self, who: Who, move: Move) {
       expect news[member].contains(map) or report.catches.is_empty()
     }
 
-    if edit @rooms[room].game is some(next) { next.turn += 1 }
+    if edit @rooms[room].game is some(next) { next.next_turn() }
     @expect_prompts(room, news)
     played_in = room
   } else {
@@ -252,12 +269,64 @@ fn Trial.play(edit self, who: Who, move: Move) {
   for room in 0..2 { expect room == played_in or @game_in(room) == before[room] }
 }
 
+fn Trial.wait(edit self, ms: Int) {
+  @state.set_time(@state.now + 1ms * ms)
+  overdue = @state.overdue_rooms()
+  for room in 0..2 {
+    if edit @rooms[room].game is some(model) { model.spent_ms += ms }
+    has_run_out = (@rooms[room].game?.spent_ms else 0) >= 120_000
+    expect overdue.has(room_names[room]) == has_run_out
+    if has_run_out { @run_out_of_time(room) }
+
+    // Whoever looks at the clock next finds nothing to do.
+    var tx = Tx.for_test()
+    for who in copy @rooms[room].waiting { @state.catch_up(edit tx, @ids[who]) }
+    expect @take_news().all(text => text.is_empty())
+  }
+}
+
+fn Trial.run_out_of_time(edit self, room: Int) {
+  before = @game_in(room) else panic("the room has a game")
+  var tx = Tx.for_test()
+  @state.end_overdue_turn(edit tx, room_names[room])
+  heard = @take_news()
+
+  members = copy @rooms[room].waiting
+  edit model = @rooms[room].game else panic("the room has a game")
+  who = model.mover()
+  if model.missed.has(model.turn - model.seats.size) {
+    news = "\np{who} runs out of time again.\n"
+    for member in members {
+      if member == who {
+        expect heard[member] == "{news}You leave {room_names[room]}.\n"
+      } else {
+        expect heard[member].starts_with("{news}p{who} leaves.\n")
+      }
+    }
+
+    model.gone.push(who)
+    @rooms[room].waiting.retain(member => member != who)
+    if @game_in(room) is some(after) { expect after.dish == before.dish }
+  } else {
+    map = picture.draw(before.dish, before.players, forecast(before.dish, :any_inlet))
+    for member in members {
+      expect heard[member].starts_with("\np{who} runs out of time.\n")
+      expect heard[member].contains("any open inlet are:\n{map}A particle from ")
+    }
+
+    model.missed.push(model.turn)
+    model.next_turn()
+  }
+
+  @expect_prompts(room, heard)
+}
+
 fn expect_refused(heard: List<Text>?) { expect heard is none }
 
 // Moves the model on to the next player, and checks that the room, and nobody else, was told so.
 fn Trial.expect_prompts(edit self, room: Int, heard: [Text]) {
   var model = @rooms[room].game else panic("the room has a game")
-  while model.gone.has(model.mover()) { model.turn += 1 }
+  while model.gone.has(model.mover()) { model.next_turn() }
 
   members = copy @rooms[room].waiting
   is_over =
@@ -269,7 +338,8 @@ fn Trial.expect_prompts(edit self, room: Int, heard: [Text]) {
     } else if is_over {
       expect ending.ends_with("Type start to play again.")
     } else if who == model.mover() {
-      expect ending == "You have 120 seconds."
+      left = 120 - model.spent_ms / 1000
+      expect ending == if left == 1 { "You have 1 second." } else { "You have {left} seconds." }
       expect heard[who].lines()
         .last_items(2)[0]
         .starts_with("Your turn, p{who} ({"abcd".char_list()[model.turn % model.seats.size]}):")
@@ -299,16 +369,17 @@ fn Trial.some_move(self, who: Who, edit rng: Rng) -> Move {
   }
 }
 
-test "through game after game, each move is its sender's, and only their room hears it" (
+test "through game after game, each turn is its player's, and only their room hears it" (
   seed: u64,
 ) {
   var trial = Trial.new(), rng = random.new(seed)
-  for _ in 0..300 {
+  for _ in 0..350 {
     anyone = rng.below(5)
     match rng.below(100) {
       0..=14 => trial.join(anyone, rng.below(2))
       15..=21 => trial.start(anyone)
       22..=23 => trial.leave(anyone)
+      24..=35 => trial.wait([1, 999, 30_000, 60_000, 119_000, 119_999, 120_000][rng.below(7)])
       else => {
         // Most moves come from the player to move, so that games are played out.
         mover = trial.rooms[rng.below(2)].game?.mover() else anyone

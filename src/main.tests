@@ -280,7 +280,8 @@ fn wait_until(time: Int) {
   wait(1ms * (time - scenarios.now()))
 }
 
-// Each of these takes 100 ms at most, where `send` and `receive` can take a second.
+// Each of these takes 100 ms at most, where `send` and `receive` can take a second. `type_in`
+// throws away whatever was unread.
 fn type_in(connection: Str, text: Str) { _ = write_bytes(connection, text, 0s) }
 
 fn glance(connection: Str) -> Text { write_bytes(connection, "", 1ms).bytes().utf8_lossy() }
@@ -472,6 +473,60 @@ test "whatever players do short of moving, a turn ends when it has had its time,
     expect before.contains("Turn 2 of 24") and not before.contains("Turn 3 of 24")
     wait_until(began + 120_800)
     expect glance("cy").contains("Turn 3 of 24")
+  })
+}
+
+// How far from a deadline a line is sent, in ms. A scene's network takes 1 or 2 to deliver it, so
+// src/game.tests has the very instant. The most is over a tick of the timekeeper's.
+type Margin = Int where 2 <= it <= 150
+
+test "a move is accepted right up to the deadline, and refused from then on" (margin: Margin)
+    with scenarios {
+  with_turn_seconds(2, () => {
+    offset = each(-margin, -2, 2, margin)
+    wait(1ms * margin)  // The deadline can fall anywhere between two ticks.
+    began = start_clock(["ann", "bob"])
+    _ = receive("ann")
+    wait_until(began + 2000 + offset)
+
+    reply = send("ann", "inlet 1\n")
+    if offset < 0 {
+      expect reply.starts_with("\nann chooses inlet 1.\n")
+        and last_line(reply) == "Waiting for bob."
+    } else {
+      expect reply.starts_with("\nann runs out of time.\n")
+      expect reply.ends_with("Waiting for bob.\nRefused: It isn't your turn.\n")
+    }
+
+    expect reply.count("A particle from") == 3
+  })
+}
+
+test "a turn ends once, when a move, a leaving and the clock all come together" with scenarios {
+  with_turn_seconds(2, () => {
+    began = start_clock(["ann", "bob", "cy", "di"])
+    _ = receive("bob")
+    (of_ann, is_closed) = (each("inlet 1\n", "leave\n", "inlet 1\nleave\n", ""), each(false, true))
+    wait_until(began + each(1999, 2000, 2001))
+    _ = simulate(
+      only: [],
+      () => tasks.all(
+        () => {
+          type_in("ann", of_ann)
+          if is_closed { close("ann") }
+        },
+        () => close("di"),
+        () => type_in("cy", "look\n"),
+      ),
+    )
+
+    wait(500ms)
+    news = receive("bob")
+    first_turn = news.cut_text("Turn 2 of 24").0
+    endings = ["ann chooses", "ann runs out", "ann leaves"].sum(ending => first_turn.count(ending))
+    expect endings == 1 and not news.contains("Turn 3 of 24")
+    expect news.count("A particle from") == if first_turn.contains("ann leaves") { 0 } else { 3 }
+    expect last_line(news) == "You have 2 seconds."
   })
 }
 
