@@ -84,6 +84,13 @@ If you run out of time on two of your own turns in a row, it's as if you had typ
 - Turns go round the seats in order, and pass over just the players who have left.
 - A game is over exactly when 24 turns have gone, every inlet is covered or fewer than two players remain. The winners are exactly the remaining players with the most cells. Announcing that is only tested.
 
+**The clock**
+- A game's first turn has the full time, and so does each that follows a move, a miss or the mover's leaving. A refused move, or another player's leaving, doesn't change the deadline.
+- No turn is missed before its deadline, and no move is accepted from then on.
+- A missed turn counts as one turn, and leaves its player in the game. Its forecast and its release start from the dish as it stood, use any open inlet, and keep all the rules above.
+- The clock puts a player out only when their deadline has come and they missed their turn before too. They never get a second missed turn in a row in place of that.
+- All of this goes by the time that the lobby is given. That it's given the right time, and that an overdue turn is then ended, are only tested.
+
 **A connection**
 - While a connection waits for input, even partway through a line, it uses only the kind of wait that news can interrupt. That the news then arrives is only tested.
 

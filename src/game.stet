@@ -39,6 +39,8 @@ pub fn Game.new(names: [Text], turn_time: Duration, now: MonotonicTime) -> Game 
   require 2 <= names.size <= max_players
   claim result.turn == 0 and result.players.size == names.size
   claim every seat, player in result.players { player.name == names[seat] and not player.has_left }
+  claim every player in result.players { not player.missed_last_turn }
+  claim result.turn_time == turn_time and result.deadline == now + turn_time
 
   players = names.map(name => Player { name })
   Game { dish: Dish.new(names.size), players, turn_time, deadline: now + turn_time }
@@ -101,6 +103,11 @@ pub spec fn Game.has_skipped_from(self, first: Int) -> Bool {
     and (@is_over() or not @players[@turn % @players.size].has_left)
 }
 
+// The turn that's under way has all of its time, counted from this moment.
+pub spec fn Game.has_begun_turn(self, before: Game, now: MonotonicTime) -> Bool {
+  @turn_time == before.turn_time and @deadline == now + @turn_time
+}
+
 pub fn Game.ending(self) -> Ending? {
   claim (result is not none) == @is_over()
 
@@ -125,7 +132,9 @@ pub fn Game.is_overdue(self, now: MonotonicTime) -> Bool { now >= @deadline }
 
 // Rounded up, so that a player who can still move is never told 0.
 pub fn Game.seconds_left(self, now: MonotonicTime) -> Int {
-  (@deadline - now).round_up(1s).seconds()
+  claim (result - 1) * 1_000_000 < (@deadline - now).micros() <= result * 1_000_000
+
+  (@deadline - now).micros().ceil_div(1_000_000)
 }
 
 // Makes a move, and then releases the particles.
@@ -144,6 +153,8 @@ pub fn Game.play(edit self, seat: Seat, move: Move, now: MonotonicTime, edit rng
         missed_last_turn: false,
       })
   }
+
+  claim if succeeds { @has_begun_turn(old self, now) }
 
   // **A move does just what was asked.**
   claim if succeeds {
@@ -187,6 +198,33 @@ pub fn Game.play(edit self, seat: Seat, move: Move, now: MonotonicTime, edit rng
 
 // Ends a turn whose time has run out. It has its release, but no move.
 pub fn Game.miss_turn(edit self, seat: Seat, now: MonotonicTime, edit rng: Rng) -> Report {
+  // **Nobody loses a turn before their time is up,** or misses two in a row and stays.
+  proved require @to_move() == seat and now >= @deadline and not @players[seat].missed_last_turn
+
+  // The player stays, and the next one who's still there has a whole turn.
+  claim @players
+    == (old @players).with_item_at(seat, Player { ..(old @players)[seat], missed_last_turn: true })
+  claim @has_skipped_from(old @turn + 1) and @has_begun_turn(old self, now)
+
+  // **The release is like any other,** into the dish as it stood and with the report's forecast.
+  claim identical(result.dish, old @dish) and result.entry == :any_inlet
+  claim identical(result.prospects, forecast(result.dish, result.entry))
+  claim before particles.release(board, entry, _) {
+    identical(board, old @dish) and entry == :any_inlet
+  }
+
+  claim is_release(result.dish, result.entry, result.catches, @dish)
+  claim @dish.keeps_all_of(old @dish)
+
+  // It shows no chance for just the crystals that particles can't reach, and those don't grow.
+  claim result.prospects.size == @players.size and every other in 0..result.prospects.size {
+    (result.prospects[other] is none) == not can_reach(result.dish, result.entry, other)
+  }
+
+  claim every other in 0..result.prospects.size {
+    if result.prospects[other] is none { @dish.size_of(other) == result.dish.size_of(other) }
+  }
+
   @players[seat].missed_last_turn = true
   @finish_turn(copy @dish, :any_inlet, now, edit rng)
 }
@@ -260,6 +298,12 @@ pub fn Game.leave(edit self, seat: Seat, now: MonotonicTime) {
   // The game doesn't wait for them, and nobody else loses a turn.
   claim @has_skipped_from(old @turn)
 
+  // **If it was their turn, the next player has a whole one. Otherwise the clock runs on.**
+  claim if (old self).to_move() == seat { @has_begun_turn(old self, now) }
+  claim if (old self).to_move() != seat {
+    @deadline == old @deadline and @turn_time == old @turn_time
+  }
+
   if @to_move() == seat { @deadline = now + @turn_time }
   @players[seat].has_left = true
   @skip_those_who_left()
@@ -268,6 +312,7 @@ pub fn Game.leave(edit self, seat: Seat, now: MonotonicTime) {
 // A skipped turn has no release.
 fn Game.skip_those_who_left(edit self) {
   claim identical(@dish, old @dish) and @players == old @players
+  claim @deadline == old @deadline and @turn_time == old @turn_time
   claim @has_skipped_from(old @turn)
 
   while @to_move() is some(seat) and @players[seat].has_left { @turn += 1 }

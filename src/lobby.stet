@@ -207,8 +207,8 @@ spec fn Lobby.is_seated(self, id: ClientId, running: Game, seat: Seat) -> Bool {
 
 fn Lobby.play(edit self, edit tx: Tx, id: ClientId, move: Move) {
   // **A client can move only in its own room's game, and only as the player who has its name.**
-  claim before Game.play(running, seat, made, _, _) {
-    made == move and (old self).is_seated(id, running, seat)
+  claim before Game.play(running, seat, made, now, _) {
+    made == move and now == old @now and (old self).is_seated(id, running, seat)
   }
 
   // The turn that's told is the one that was just played, with the forecast that its release had.
@@ -281,8 +281,32 @@ pub fn Lobby.catch_up(edit self, edit tx: Tx, id: ClientId) {
   if @clients.get(id)?.room is some(room_name) { @end_overdue_turn(edit tx, room_name) }
 }
 
+spec fn Lobby.is_out_of_time_again(self, id: ClientId, room_name: Name) -> Bool {
+  room = @rooms.get(room_name) else return false
+  running = room.game else return false
+  player = running.players[running.turn % running.players.size]
+  @now >= running.deadline
+    and player.missed_last_turn
+    and any member in room.members { member.client == id and member.name == player.name }
+}
+
 // Does nothing unless the room has a game whose turn has run out of time.
 pub fn Lobby.end_overdue_turn(edit self, edit tx: Tx, room_name: Name) {
+  // **The clock puts out only a player whose time is up, and who missed their turn before too.**
+  claim before Lobby.show_out(_, _, id, left_room) {
+    left_room == room_name and (old self).is_out_of_time_again(id, room_name)
+  }
+
+  // It ends one turn at most, and tells the release with the forecast that it had.
+  claim Game.miss_turn.calls.size + Lobby.show_out.calls.size <= 1
+  claim before Game.miss_turn(_, _, now, _) { now == old @now }
+  claim before narration.turn(_, told_seat, told_move, told) {
+    last Game.miss_turn(_, seat, _, _) returned report
+      and seat == told_seat
+      and told_move is none
+      and identical(report, told)
+  }
+
   if not @rooms.at(room_name).is_overdue(@now) { return }
   edit room = @rooms.at_to_edit(room_name)
   edit running = room.game else panic("an overdue room has a game")
