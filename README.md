@@ -103,9 +103,10 @@ If you run out of time on two of your own turns in a row, it's as if you had typ
 - That each particle draws its own inlet, that each cell it touches is as likely to catch it, and that each release is drawn afresh.
 - The dish's shape, and where its inlets and seeds are.
 - Reading commands, and printing. Random maps are read back and compared with their dish and forecast.
-- Rooms, the seats in a room's later games, and who hears what. Random play is compared with a plain model of those.
+- That a turn ends within a second of its deadline whatever players do, that it ends just once when a move, a leaving and the clock come together, and that a shutdown stops the clocks.
+- Rooms, the seats in a room's later games, the seconds that a player is told, what follows a second miss, and who hears what. Random play is compared with a plain model of those.
 - That no command needs more than a connection's share of memory, among 20,000 rooms.
-- Disconnections, the idle limit, shutdowns, stalled clients and players who act at once. A script plays 50 games at a time on the built server, beside a client that has stopped reading.
+- Disconnections, the idle limit, shutdowns, stalled clients and players who act at once. A script plays 50 games at a time on the built server, beside a client that has stopped reading, and lets the real clock end 50 more.
 
 ## The code
 | In src/ | What it has |

@@ -1,5 +1,6 @@
 // Plays many whole games at once on the built server, over real sockets, beside a client that has
-// stopped reading. The program's path is in PROGRAM, and a free port in PORT.
+// stopped reading. Then it lets the real clock end as many. The program's path is in PROGRAM, and a
+// free port in PORT.
 import exec
 import net
 import settings
@@ -57,15 +58,46 @@ fn stop_reading(port: net.Port) -> net.Conn {
   client
 }
 
-fn main() {
+// Nobody moves, so the clock ends the game in three turns. The first player doesn't read them, and
+// in room 0 has filled their socket.
+fn sit_through_game(port: net.Port, room: Int) {
+  (stalled, watcher) = (net.connect("127.0.0.1", port), net.connect("127.0.0.1", port))
+  stalled.add("join room{room} p0\n".bytes)
+  _ = read_until(stalled, ["Wait for another player.\n"])
+
+  began = Clock.monotonic()
+  watcher.add("join room{room} p1\nstart\n".bytes)
+  _ = read_until(watcher, ["Waiting for p0.\n"])
+  var heard_at = Clock.monotonic()
+  if room == 0 { stalled.add("help\n".repeat(20_000).bytes) }
+
+  for turn, ending in ["You have 1 second.\n", "Waiting for p0.\n", "play again.\n"] {
+    news = read_until(watcher, [ending])
+    now = Clock.monotonic()
+    if not news.contains(" runs out of time") { panic("no turn was missed in: {news}") }
+    if now - began < 1s * (turn + 1) { panic("a turn ended early") }
+    if now - heard_at > 2s { panic("a turn of 1s took {now - heard_at}") }
+    heard_at = now
+  }
+
+  if stalled.next() is none { panic("the stalled client was sent nothing") }
+}
+
+fn with_server<E>(turn_seconds: Int, act: fn(net.Port) fails E) {
   program = Env.get("PROGRAM") else panic("PROGRAM isn't set")
   port = settings.port("PORT") else panic("PORT isn't set")
-  command = exec.any_program(program, ["--listen", "127.0.0.1:{port}"])
+  command =
+    exec.any_program(program, ["--listen", "127.0.0.1:{port}", "--turn-seconds", "{turn_seconds}"])
   :started(server) = exec.start(command, exec.Start { output: :pipe, error: :inherit })
     else panic("the server didn't start")
   if Exec.stream(server, :output)?.next() is none { panic("the server didn't start") }
 
-  _ = tasks.limit_waits(50s, () => {
+  _ = tasks.limit_waits(50s, () => act(port))
+  if exec.stop(server, :term, 10s) is not :exited(0) { panic("the server didn't stop cleanly") }
+}
+
+fn main() {
+  with_server(120, port => {
     stalled = stop_reading(port)
     _ = tasks.map_index(room_count, room => play_game(port, room))
 
@@ -73,5 +105,7 @@ fn main() {
     if stalled.next() is none { panic("the stalled client was sent nothing") }
   })
 
-  if exec.stop(server, :term, 10s) is not :exited(0) { panic("the server didn't stop cleanly") }
+  with_server(1, port => {
+    _ = tasks.map_index(room_count, room => sit_through_game(port, room))
+  })
 }
