@@ -1,14 +1,7 @@
 # Notes
 
 ## Open questions
-SPEC.md is a short brief, so these were decided without asking.
-- **What is it to touch a tip?** A particle sticks as soon as it's side by side with a crystal cell. Corners don't count. If it touches several cells at once, each is as likely to catch it.
-- **Where do particles enter if nobody chooses?** Each takes an open inlet at random. A player's choice lasts for that turn's release.
-- **Can a crystal cover an inlet?** Yes, and that closes the inlet for good. It doesn't count as cut off.
-- **How large is a baffle?** One to three cells in a straight line. In trial games, a single cell was never worth a turn.
-- **How does a game end?** After 24 turns, or sooner if every inlet is covered. The largest crystal wins.
-- **Is "catching one" the next particle, or any of the release?** The chances are for the first of its three particles, so they add up to 100%. The other reading gives larger numbers: from inlet 7 of a new dish for two, b is shown 21%, and catches at least one of the three about 41% of the time.
-- **Can strangers reach the server?** It assumes that players mean well, so rooms have no passwords and commands have no rate limit. Anyone can join a waiting room and start its game, or come and go so fast that a member on a slow link falls behind and is disconnected. A thousand connections that all ask for maps delay other games by about 0.2 s.
+None.
 
 ## What must always hold
 1. Every cell of my crystal is connected to my seed, and nobody can take one from me.
@@ -22,6 +15,13 @@ SPEC.md is a short brief, so these were decided without asking.
 9. A release after a missed turn keeps every rule of any other release, and has the chances that were printed for it.
 
 ## Other rules
+- A particle sticks as soon as it's side by side with a crystal cell. Corners don't count. If it touches several cells at once, each is as likely to catch it.
+- Unless a player chooses an inlet, each particle takes an open one at random. A choice lasts for that turn's release.
+- A crystal can cover an inlet, and that closes it for good. It doesn't count as cut off.
+- A baffle is one to three cells in a straight line.
+- A game ends after 24 turns, or sooner if every inlet is covered. The largest crystal wins.
+- "Catching one" means the next particle, so the chances add up to 100%.
+- The server is for people who trust each other, so it has no passwords and no rate limit.
 - A particle steps up, down, left or right, with the same chance for each empty spot beside it.
 - If a chosen inlet is covered partway through a release, the rest of its particles don't enter. Sending them in elsewhere could feed a crystal that was shown with no chance.
 - A covered inlet can't be chosen, and a baffle can't be set on an inlet.
@@ -30,7 +30,8 @@ SPEC.md is a short brief, so these were decided without asking.
 - Players move in the order that they joined. In a room's next game, the one who went first goes after the others, and anyone who has joined since goes last.
 - Anyone in a room can start its game, and nobody can join until that's over.
 - A player who leaves or disconnects can't return to that game or win it. Their crystal stays and still catches particles, and their turns pass with no release. The last player left wins.
-- A shutdown abandons every game, and nobody wins by it.
+- A move is in time if the server reads it before the deadline. One that it reads later is refused, after the room has been told that the time ran out. A `leave` or a disconnection that late comes after the missed turn too.
+- A shutdown abandons every game, and nobody wins by it. A move during one is in time if there was time left when it began.
 - Players who tie for the largest crystal share the win.
 - A client that isn't in a game is disconnected an hour after its last line, or after its last game ended if that's later. Typing part of a line can put that off.
 - A client is disconnected if it falls 128 KiB behind, or takes none of its waiting output for a minute.

@@ -7,7 +7,9 @@ A TCP server for an abstract game of branching crystals, for two to four players
     stet build
     tmp/main --listen 127.0.0.1:9000
 
-Each player connects with any line-by-line client, such as `nc 127.0.0.1 9000`. Games are kept in memory, and there's no sign-in.
+Each player connects with any line-by-line client, such as `nc 127.0.0.1 9000`. Games are kept in memory.
+
+Run it only for people who trust each other, since it has no passwords and no rate limit. Anyone who can reach it can join a waiting room and start its game, or slow it down for the others.
 
 A turn lasts 120 seconds at most. `--turn-seconds N` sets that for the whole server, from 1 to 3600.
 
