@@ -164,6 +164,8 @@ fn Lobby.show_out(edit self, edit tx: Tx, id: ClientId, room_name: Name) {
 }
 
 fn Lobby.leave(edit self, edit tx: Tx, id: ClientId) {
+  claim before Game.leave(_, _, now) { now == old @now }
+
   room_name = @clients.at_to_edit(id).room.take() else panic("the client is in a room")
   edit room = @rooms.at_to_edit(room_name)
   member = room.members.remove(room.position_of(id))
@@ -177,6 +179,8 @@ fn Lobby.leave(edit self, edit tx: Tx, id: ClientId) {
 // ## Games
 
 fn Lobby.start(edit self, edit tx: Tx, room_name: Name) {
+  claim before Game.new(_, turn_time, now) { turn_time == old @turn_time and now == old @now }
+
   edit room = @rooms.at_to_edit(room_name)
   if room.game is not none { fail Refusal.game_under_way }
   if room.members.size < 2 { fail Refusal.too_few_players }
