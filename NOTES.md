@@ -13,6 +13,9 @@ None.
 7. No turn outlasts its time by more than a second, whatever any player does, and I never lose a turn before my time is up.
 8. Each turn ends just once, by a move, by the clock or by its player's leaving, even when these come at the same instant.
 9. A release after a missed turn keeps every rule of any other release, and has the chances that were printed for it.
+10. A computer player plays by my rules: one legal move on each of its own turns, none at any other time, and no knowledge of where the particles will go.
+11. A hinted move is legal, and its chance is the very one that's printed for me if I make it. Asking changes nothing in the game.
+12. No room or game goes on without a person in it.
 
 ## Other rules
 - A particle sticks as soon as it's side by side with a crystal cell. Corners don't count. If it touches several cells at once, each is as likely to catch it.
@@ -32,6 +35,9 @@ None.
 - A player who leaves or disconnects can't return to that game or win it. Their crystal stays and still catches particles, and their turns pass with no release. The last player left wins.
 - A move is in time if the server reads it before the deadline. One that it reads later is refused, after the room has been told that the time ran out. A `leave` or a disconnection that late comes after the missed turn too.
 - A shutdown abandons every game, and nobody wins by it. A move during one is in time if there was time left when it began.
+- A computer player has no clock. If the server is too busy to move it within a second, it moves late, and the next turn still has its full time.
+- `bot` without a proper level is refused for that first, wherever it's typed, as any mistyped command is. `dismiss` takes any one word as a name.
+- The clock runs while a hint is worked out. If the turn or the game ends meanwhile, the hint is refused as a move would be then.
 - Players who tie for the largest crystal share the win.
 - A client that isn't in a game is disconnected an hour after its last line, or after its last game ended if that's later. Typing part of a line can put that off.
 - A client is disconnected if it falls 128 KiB behind, or takes none of its waiting output for a minute.
