@@ -41,6 +41,15 @@ fn prospect_of(dish: Dish, owner: Seat, chances: [F64]) -> Prospect {
   Prospect { chance: tips.sum(tip => tip.chance), tips }
 }
 
+// A crystal's chance, and whether any other crystal has one too.
+pub data Odds { chance: F64, is_contested: Bool }
+
+// Returns none if this crystal has no chance.
+pub fn odds_of(prospects: [Prospect?], seat: Seat) -> Odds? {
+  own = try prospects[seat]
+  Odds { chance: own.chance, is_contested: prospects.count(prospect => prospect is not none) > 1 }
+}
+
 // ## What particles can reach
 
 fn visitable_spots(dish: Dish, entry: Entry) -> List<Bool> {

@@ -248,6 +248,13 @@ fn Game.finish_turn(
   Report { dish: before, entry, prospects, catches }
 }
 
+// The forecast that a turn would have if this were its move.
+pub fn preview(board: Dish, seat: Seat, move: Move) -> List<Prospect?> {
+  var next = copy board
+  entry = make_move(edit next, seat, move) catch _ { panic("only a legal move is previewed") }
+  forecast(next, entry)
+}
+
 // Returns where this turn's particles enter.
 fn make_move(edit board: Dish, seat: Seat, move: Move) -> Entry {
   claim succeeds == is_legal(old board, seat, move)

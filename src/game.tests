@@ -85,10 +85,7 @@ test "a game ends when its last inlet is covered" {
 
 test "a move that covers the last inlet ends the game, with no release" {
   var game = new_game(names[..2]), rng = random.new(1)
-  grow_along(edit game.dish, 0, "g9 g8 g7 g6 g5 g4 g3 g2 g1 f7 e7 d7 c7 b7 a7")
-  grow_along(edit game.dish, 0, "g11 g12 g13 g14 g15 g16 g17 g18 g19 f13 e13 d13 c13 b13")
-  grow_along(edit game.dish, 1, "m9 m8 m7 m6 m5 m4 m3 m2 m1 n7 o7 p7 q7 r7 s7")
-  grow_along(edit game.dish, 1, "m11 m12 m13 m14 m15 m16 m17 m18 m19 n13 o13 p13 q13 r13 s13 n10")
+  samples.cover_all_inlets_but_one(edit game.dish)
 
   move = Move.grow(spot("a13"))
   report = game.play(0, move, outset, edit rng)

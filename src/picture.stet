@@ -1,6 +1,6 @@
 // Draws the dish as text, with each crystal's chance beside it. It fits an 80-column terminal.
 import ./dish { Dish, Seat, inlet_count, spot_of }
-import ./forecast { Prospect, Tip }
+import ./forecast { Odds, Prospect, Tip, odds_of }
 import ./game { Player }
 import ./grid { Spot }
 
@@ -12,10 +12,9 @@ pub fn letter(seat: Seat) -> Char { Char(u8('a' + seat)) }
 
 pub fn draw(board: Dish, players: [Player], prospects: [Prospect?]) -> Text {
   hungriest = prospects.flat_map(prospect => hungriest_tips(prospect).map(tip => tip.spot))
-  is_contested = prospects.count(prospect => prospect is not none) > 1
   var panel = List<Text>()
   for seat, player in players {
-    panel.append(describe_crystal(board, seat, player, prospects[seat], is_contested))
+    panel.append(describe_crystal(board, seat, player, prospects))
   }
 
   panel.extend(legend)
@@ -57,20 +56,22 @@ fn symbol(board: Dish, spot: Spot, is_hungry: Bool) -> Text {
   }
 }
 
-fn describe_crystal(
-  board: Dish,
-  seat: Seat,
-  player: Player,
-  prospect: Prospect?,
-  is_contested: Bool,
-) -> List<Text> {
+fn describe_crystal(board: Dish, seat: Seat, player: Player, prospects: [Prospect?]) -> List<Text> {
   size = board.size_of(seat).with_noun("cell", "cells")
   heading = "{letter(seat)}: {player.name}{if player.has_left { " (left)" } else { "" }}, {size}"
-  known = prospect else return [heading, "   no chance", "", ""]
+  odds = odds_of(prospects, seat)
+  chance = "   {describe_odds(odds)}"
+  known = prospects[seat] else return [heading, chance, "", ""]
 
-  tips = hungriest_tips(prospect)
-    .map(tip => "{grid.name(tip.spot)} {percent(tip.chance, is_contested or known.tips.size > 1)}")
-  [heading, "   {percent(known.chance, is_contested)} chance", "   tips {tips.join(", ")}", ""]
+  has_rival = odds?.is_contested == true or known.tips.size > 1
+  tips = hungriest_tips(prospects[seat])
+    .map(tip => "{grid.name(tip.spot)} {percent(tip.chance, has_rival)}")
+  [heading, chance, "   tips {tips.join(", ")}", ""]
+}
+
+pub fn describe_odds(odds: Odds?) -> Text {
+  known = odds else return "no chance"
+  "{percent(known.chance, known.is_contested)} chance"
 }
 
 // A small chance isn't rounded to nothing, nor a large one to a certainty. The number can't say

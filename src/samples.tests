@@ -32,3 +32,11 @@ pub fn cluttered(players: PlayerCount, edit rng: Rng) -> Dish {
 
   dish
 }
+
+// Grows a new dish's two crystals over every inlet but 6, which the first can cover at a13.
+pub fn cover_all_inlets_but_one(edit dish: Dish) {
+  grow_along(edit dish, 0, "g9 g8 g7 g6 g5 g4 g3 g2 g1 f7 e7 d7 c7 b7 a7")
+  grow_along(edit dish, 0, "g11 g12 g13 g14 g15 g16 g17 g18 g19 f13 e13 d13 c13 b13")
+  grow_along(edit dish, 1, "m9 m8 m7 m6 m5 m4 m3 m2 m1 n7 o7 p7 q7 r7 s7")
+  grow_along(edit dish, 1, "m11 m12 m13 m14 m15 m16 m17 m18 m19 n13 o13 p13 q13 r13 s13 n10")
+}

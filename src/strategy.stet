@@ -1,0 +1,69 @@
+// What a move is worth, and which are best. Nothing here sees more of a game than its dish.
+import ./dish { Dish, Seat }
+import ./forecast { Odds, odds_of }
+import ./game { Move }
+import ./grid { spot_count }
+import ./particles
+
+const moves_advised = 3
+const tie_margin = 1e-6
+
+// A dish, and who is to move in it.
+pub data Position { dish: Dish, seat: Seat }
+
+// A move, and the odds that it gives the mover of catching the next particle.
+pub data Rating { move: Move, odds: Odds? }
+
+// The moves that are worth most in a position, best first.
+pub type Advice { pub readonly position: Position, pub readonly best: List<Rating> }
+
+// ## The moves to choose from
+
+// From the top, and then from the left.
+fn growing_moves(position: Position) -> List<Move> {
+  var moves = List<Move>()
+  for spot in 0..spot_count {
+    if position.dish.cells[spot] is :empty
+        and position.dish.cell_beside(position.seat, spot) is not none {
+      moves.push(:grow(spot))
+    }
+  }
+
+  moves
+}
+
+// From the lowest inlet.
+fn inlet_moves(position: Position) -> List<Move> {
+  particles.open_inlets(position.dish, :any_inlet).map(inlet => Move.inlet(inlet))
+}
+
+// ## The best of them
+
+// About how many cells the turn would gain.
+pub fn Rating.worth(self) -> F64 {
+  F64(particles.per_release) * (@odds?.chance else 0.0) + if @move is :grow(_) { 1.0 } else { 0.0 }
+}
+
+fn rate(position: Position, move: Move) -> Rating {
+  Rating { move, odds: odds_of(game.preview(position.dish, position.seat, move), position.seat) }
+}
+
+// This makes a forecast for every move, which takes milliseconds. So the server calls it on a
+// helper thread, and never in a change to the lobby.
+pub fn advise(position: Position) -> Advice {
+  ratings = (growing_moves(position) + inlet_moves(position)).map(move => rate(position, move))
+  Advice { position, best: pick_best(ratings) }
+}
+
+// Of those that tie for a place, the earliest gets it. A sort wouldn't do, since two moves can each
+// tie with a third and not with each other.
+fn pick_best(take rest: List<Rating>) -> List<Rating> {
+  var best = List<Rating>()
+  while best.size < moves_advised and rest.max_by(rating => rating.worth())?.worth() is some(most) {
+    at = rest.find_where(rating => most - rating.worth() <= tie_margin)
+      else panic("the best move ties with itself")
+    best.push(rest.remove(at))
+  }
+
+  best
+}

@@ -1,0 +1,98 @@
+import random
+import ./dish { PlayerCount }
+import ./forecast { forecast }
+import ./samples { cluttered, spot, spots }
+
+fn best_moves(dish: Dish, seat: Seat) -> List<Move> {
+  advise(Position { dish, seat }).best.map(rating => rating.move)
+}
+
+fn grows(names: Str) -> List<Move> { spots(names).map(at => Move.grow(at)) }
+
+// The first of two crystals has glass on every side.
+fn walled_in() -> Dish {
+  var dish = Dish.new(2)
+  dish.set_baffle(spots("f10 h10 g9 g11"))
+  dish
+}
+
+test "of moves that tie, the top comes first, then the left, and the lowest inlet" {
+  expect best_moves(Dish.new(2), 0) == grows("h10 g9 g11")
+  expect best_moves(walled_in(), 0) == [:inlet(1), :inlet(2), :inlet(3)]
+  expect best_moves(walled_in(), 1) == grows("m9 l10 n10")
+}
+
+fn rated(move: Move, chance: F64) -> Rating {
+  Rating { move, odds: Odds { chance, is_contested: true } }
+}
+
+test "a tie is within a millionth of the best that's left" {
+  // These are worth 2.5, then 0.9 millionths more, and then as much more again.
+  ratings: List<Rating> = [
+    rated(:grow(1), 0.5),
+    rated(:grow(2), 0.5000003),
+    rated(:inlet(1), 2.5000018 / 3.0),
+  ]
+  expect pick_best(ratings).map(rating => rating.move) == [:grow(2), :inlet(1), :grow(1)]
+}
+
+test "with fewer than three moves, all are advised" {
+  var dish = Dish.new(2)
+  dish.set_baffle(spots("f10 h10 g9 g11"))
+  var rng = random.new(1)
+  for inlet in 1..=6 {
+    while particles.lets_in(dish, :any_inlet, inlet) {
+      _ = particles.release(edit dish, :only(inlet), edit rng)
+    }
+  }
+
+  expect best_moves(dish, 0) == [:inlet(7), :inlet(8)]
+}
+
+test "covering the last inlet leaves no chance, and is worth 1" {
+  var dish = Dish.new(2)
+  samples.cover_all_inlets_but_one(edit dish)
+  rating = rate(Position { dish, seat: 0 }, :grow(spot("a13")))
+  expect rating.odds is none and rating.worth() == 1.0
+}
+
+// ## Against a plain model
+
+// Tries every move on a copy of the dish. `order` is what breaks a tie.
+data Tried { move: Move, worth: F64, order: (Int, Int, Int) }
+
+fn try_every_move(dish: Dish, seat: Seat) -> List<Tried> {
+  var tried = List<Tried>()
+  for inlet in 1..=8 {
+    game.check_open(dish, inlet) catch _ { continue }
+    chance = forecast(dish, :only(inlet))[seat]?.chance else 0.0
+    tried.push(Tried { move: :inlet(inlet), worth: 3.0 * chance, order: (1, inlet, 0) })
+  }
+
+  for column in 0..19 {
+    for row in 0..19 {
+      var grown = copy dish
+      grown.grow(seat, grid.at(column, row)) catch _ { continue }
+      worth = 3.0 * (forecast(grown, :any_inlet)[seat]?.chance else 0.0) + 1.0
+      tried.push(Tried { move: :grow(grid.at(column, row)), worth, order: (0, row, column) })
+    }
+  }
+
+  tried
+}
+
+test "the advice agrees with a plain model" (players: PlayerCount, seed: u64) {
+  var rng = random.new(seed)
+  dish = cluttered(players, edit rng)
+  seat = rng.below(players)
+  var rest = try_every_move(dish, seat)
+
+  best = advise(Position { dish, seat }).best
+  expect best.size == min(3, rest.size)
+  for rating in best {
+    tied = rest.filter(one => rest.all(other => other.worth <= one.worth + 0.000001))
+    first = tied.min_by(one => one.order) else panic("a move is left")
+    expect rating.move == first.move and rating.worth() == first.worth
+    rest.retain(one => one.move != rating.move)
+  }
+}
