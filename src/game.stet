@@ -137,6 +137,10 @@ pub fn Game.seconds_left(self, now: MonotonicTime) -> Int {
   (@deadline - now).micros().ceil_div(1_000_000)
 }
 
+pub fn Game.check_turn(self, seat: Seat, now: MonotonicTime) {
+  if @to_move() != seat or @is_overdue(now) { fail Refusal.not_your_turn }
+}
+
 // Makes a move, and then releases the particles.
 pub fn Game.play(edit self, seat: Seat, move: Move, now: MonotonicTime, edit rng: Rng) -> Report {
   // **A move is accepted exactly when it's legal, in turn and in time,** and a refused one changes
@@ -189,7 +193,7 @@ pub fn Game.play(edit self, seat: Seat, move: Move, now: MonotonicTime, edit rng
     }
   }
 
-  if @to_move() != seat or @is_overdue(now) { fail Refusal.not_your_turn }
+  @check_turn(seat, now)
   var next = copy @dish
   entry = make_move(edit next, seat, move)
   @players[seat].missed_last_turn = false

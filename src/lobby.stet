@@ -8,6 +8,7 @@ import ./game { Game, Move }
 import ./narration
 import ./particles { Entry }
 import ./protocol { Command, Name }
+import ./strategy { Advice, Position }
 
 const max_rooms_listed = 50
 const max_outbox_size = 128 << 10  // A client that falls further behind is disconnected.
@@ -44,6 +45,10 @@ pub table Refusal | message: Str {
   game_under_way  | "That room's game has already started."
   no_game         | "No game is under way. Type start to begin one."
 }
+
+// Advice takes too long to work out in a change. So a `hint` fails with this, until it's run with
+// the advice for the position as it stands.
+pub data NeedsAdvice { position: Position }
 
 fn Lobby.visit_tables(edit self, edit visitor: Visitor) {
   @clients.visit(edit visitor)
@@ -93,7 +98,7 @@ fn Lobby.tell_room(edit self, edit tx: Tx, room: Name, text: Str) {
 
 // ## Commands
 
-pub fn Lobby.run(edit self, edit tx: Tx, id: ClientId, command: Command) {
+pub fn Lobby.run(edit self, edit tx: Tx, id: ClientId, command: Command, advice: Advice? = none) {
   // **No command makes any move but the one that it names, from its sender's own seat.**
   claim before Game.play(running, seat, made, _, _) {
     command == :play(made) and (old self).is_seated(id, running, seat)
@@ -105,6 +110,7 @@ pub fn Lobby.run(edit self, edit tx: Tx, id: ClientId, command: Command) {
     :join(room, player) => @join(edit tx, id, room, player)
     :start => @start(edit tx, @room_of(id))
     :look(entry) => @tell(edit tx, id, @look(id, entry))
+    :hint => @tell(edit tx, id, @hint(id, advice))
     :play(move) => @play(edit tx, id, move)
     :leave => @show_out(edit tx, id, @room_of(id))
     :quit => {
@@ -199,6 +205,20 @@ fn Lobby.look(self, id: ClientId, entry: Entry) -> Text {
 
   seat = seat_of(running, room.members[room.position_of(id)])
   narration.position(running, entry) + narration.prompt(running, seat, @now)
+}
+
+fn Lobby.hint(self, id: ClientId, advice: Advice?) -> Text {
+  room = @rooms.at(@room_of(id))
+  running = room.game else fail Refusal.no_game
+  seat = seat_of(running, room.members[room.position_of(id)])
+  running.check_turn(seat, @now)
+
+  position = Position { dish: running.dish, seat }
+  if advice is some(given) and given.position == position {
+    return narration.hint(given) + narration.prompt(running, seat, @now)
+  }
+
+  fail NeedsAdvice { position }
 }
 
 spec fn Lobby.is_seated(self, id: ClientId, running: Game, seat: Seat) -> Bool {

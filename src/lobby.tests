@@ -22,6 +22,12 @@ const beside_seeds: List<grid.Spot> = [grid.at(9, 5), grid.at(13, 11), grid.at(5
 
 fn empty_lobby() -> Lobby { Lobby { turn_time: 120s } }
 
+fn Lobby.run_with_advice(edit self, edit tx: Tx, id: ClientId, command: Command) {
+  @run(edit tx, id, command) catch NeedsAdvice(need) {
+    @run(edit tx, id, command, strategy.advise(need.position))
+  }
+}
+
 fn command_for(who: Who, action: Action) -> Command {
   match action {
     :join(is_lab) => :join(if is_lab { "lab" } else { "attic" }, "p{who}")
@@ -72,6 +78,19 @@ test "however clients come and go, no game waits for one who has gone" (steps: L
   expect state.rooms.is_empty() and state.clients.is_empty()
 }
 
+test "advice from an earlier turn, or for another seat, isn't given as a hint" {
+  var state = empty_lobby(), tx = Tx.for_test()
+  ids = [state.connect(), state.connect()]
+  for who in 0..2 { state.run(edit tx, ids[who], command_for(who, :join(true))) }
+  state.run(edit tx, ids[0], :start)
+  for id in ids { state.run(edit tx, id, :play(:inlet(1))) }
+
+  board = copy state.rooms.at("lab").game?.dish else panic("the game goes on")
+  other = each(Position { dish: dish.Dish.new(2), seat: 0 }, Position { dish: board, seat: 1 })
+  expect state.hint(ids[0], strategy.advise(other)) fails NeedsAdvice { .. }
+  expect state.hint(ids[0], strategy.advise(Position { dish: board, seat: 0 })) succeeds
+}
+
 test "an outbox that overflows ends with a goodbye, and grows no further" {
   var state = empty_lobby(), tx = Tx.for_test()
   id = state.connect()
@@ -99,7 +118,7 @@ fn with_rooms(count: Int) -> SharedState<Lobby> {
 // Runs a command as a connection's task would, under these limits, and returns what it's told.
 fn run_within(limits: tasks.Limits, id: ClientId, command: Command) -> Text {
   tasks.isolated(limits, () => shared_state.change(Shared, (state, tx) => {
-    state.run(edit tx, id, command) catch _ {}
+    state.run_with_advice(edit tx, id, command) catch _ {}
     state.take_outbox(id).text
   }))
 }

@@ -530,6 +530,70 @@ test "a turn ends once, when a move, a leaving and the clock all come together" 
   })
 }
 
+// ## Hints
+
+const opening_hint = """
+  grow h10: 54% chance, worth 2.62
+  grow g9: 53% chance, worth 2.60
+  grow g11: 53% chance, worth 2.60
+  Your turn, ann (a): grow SPOT, baffle SPOT SPOT or inlet NUMBER.
+
+  """
+
+test "a hint is for the mover alone, and has the chance that the move then gets" with scenarios {
+  with_server(() => {
+    began = start_clock(["ann", "bob"])
+    for player in ["ann", "bob"] { _ = receive(player) }
+    wait_until(began + 10_500)
+    expect send("ann", "hint\n") == "{opening_hint}You have 110 seconds.\n"
+    wait_until(began + 30_500)
+    expect send("ann", "HINT\n") == "{opening_hint}You have 90 seconds.\n"
+    expect send("bob", "hint\n") == "Refused: It isn't your turn.\n"
+
+    news = send("ann", "grow h10\n").lines()
+    expect news[4].ends_with("a: ann, 2 cells") and news[5].ends_with(" 54% chance")
+  })
+}
+
+test "a hint can put an inlet first" with scenarios {
+  with_server(() => {
+    begin_game("lab", ["ann", "bob", "cy"])
+    _ = send("ann", "leave\n")
+    _ = receive("bob")
+    expect send("bob", "hint\n").lines()[..3] == [
+      "inlet 3: 71% chance, worth 2.14",
+      "grow m11: 36% chance, worth 2.09",
+      "grow m13: 36% chance, worth 2.08",
+    ]
+  })
+}
+
+test "a hint needs a room, a game and a turn that hasn't run out" with scenarios {
+  with_turn_seconds(2, () => {
+    expect send("ann", "hint\n").ends_with("Refused: Join a room first: join ROOM NAME\n")
+    gather("lab", ["ann"])
+    expect send("ann", "hint\n") == "Refused: No game is under way. Type start to begin one.\n"
+
+    began = start_clock(["ann", "bob"])
+    _ = receive("ann")
+    wait_until(began + 2002)
+    reply = send("ann", "hint\n")
+    expect reply.starts_with("\nann runs out of time.\n")
+    expect reply.ends_with("Waiting for bob.\nRefused: It isn't your turn.\n")
+  })
+}
+
+test "a hint that races the end of its game comes before it, or is refused" with scenarios {
+  with_server(() => {
+    begin_game("lab", ["ann", "bob"])
+    (reply, _) =
+      simulate(only: [], () => tasks.all(() => send("ann", "hint\n"), () => close("bob")))
+    heard = reply + receive("ann")
+    expect heard.starts_with(opening_hint) != heard.contains("Refused: No game is under way.")
+    expect not (heard.cut_text("bob leaves.").1 else panic("bob has gone")).contains("worth")
+  })
+}
+
 // ## Connections
 
 test "a blank, mistyped or overlong line leaves the connection open" with scenarios {

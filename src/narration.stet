@@ -5,6 +5,7 @@ import ./game { Game, Move, Report, turn_count }
 import ./grid
 import ./particles { Entry }
 import ./picture
+import ./strategy { Advice }
 
 // The move if there was one, the forecast that was made for its release, and where each particle
 // ended.
@@ -59,6 +60,25 @@ pub fn position(game: Game, entry: Entry) -> Text {
   }
 
   "\n{heading}\n{picture.draw(game.dish, game.players, forecast(game.dish, entry))}"
+}
+
+pub fn hint(advice: Advice) -> Text {
+  var text = ""
+  for rating in advice.best {
+    chance = picture.describe_odds(rating.odds)
+    text.add("{line_for(rating.move)}: {chance}, worth {rating.worth().to_fixed(2)}\n")
+  }
+
+  text
+}
+
+// What a player types to make this move.
+fn line_for(move: Move) -> Text {
+  match move {
+    :grow(spot) => "grow {grid.name(spot)}"
+    :baffle(from, to) => "baffle {grid.name(from)} {grid.name(to)}"
+    :inlet(inlet) => "inlet {inlet}"
+  }
 }
 
 // What this player is waiting for, or how the game came out.

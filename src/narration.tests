@@ -1,6 +1,9 @@
 import random
+import ./dish { Dish }
 import ./particles { Catch }
-import ./samples { new_game, outset, spot }
+import ./samples { new_game, outset, spot, spots }
+import ./strategy { Position }
+import ./protocol
 
 const names: List<Text> = ["ann", "bob", "cy"]
 
@@ -24,6 +27,32 @@ test "a turn says where each particle came from, who caught it and where" {
     "A particle from inlet 2 sticks to bob at n12.",
     "A particle from inlet 7 sticks to cy at a7, and covers the inlet.",
   ]
+}
+
+test "a hint writes no chance, and a certain one, as the map does" {
+  var board = Dish.new(2)
+  board.set_baffle(spots("f10 h10 g9 g11"))
+  (seat, line) =
+    each((0, "inlet 1: no chance, worth 0.00"), (1, "grow m9: 100% chance, worth 4.00"))
+  expect hint(strategy.advise(Position { dish: board, seat })).lines()[0] == line
+}
+
+test "each hinted move can be typed, and the map then prints its chance" (seed: u64) {
+  var rng = random.new(seed), game = new_game(names[..rng.between(2, 3)])
+  for _ in 0..rng.below(24) {
+    at = rng.below(grid.spot_count - 2)
+    move = if rng.chance(0.5) { Move.baffle(at, at + 2) } else { :inlet(rng.between(1, 8)) }
+    _ = game.play(game.to_move() else return, move, outset, edit rng) catch _ { continue }
+  }
+
+  seat = game.to_move() else return
+  for line in hint(strategy.advise(Position { dish: game.dish, seat })).lines() {
+    [typed, chance, _] = line.split_in(ascii_set(":,")).list() else panic("not a hint: {line}")
+    :play(move) = protocol.parse(typed) else panic("not a move: {typed}")
+    var tried = copy game
+    report = tried.play(seat, move, outset, edit rng)
+    expect turn(tried, seat, move, report).lines()[5 + 4 * seat].ends_with("  {chance}")
+  }
 }
 
 test "only the mover is told the time, in whole seconds rounded up" {

@@ -15,6 +15,7 @@ pub type Command =
   | join(room: Name, player: Name)
   | start
   | look(Entry)
+  | hint
   | play(Move)
   | leave
   | quit
@@ -62,6 +63,7 @@ pub fn parse(line: [u8]) -> Command fails Mistyped {
     ["start"] => :start
     ["look"] => :look(:any_inlet)
     ["look", number] => :look(:only(parse_inlet(number)))
+    ["hint"] => :hint
     ["grow", spot] => :play(:grow(parse_spot(spot)))
     ["baffle", spot] => :play(:baffle(parse_spot(spot), parse_spot(spot)))
     ["baffle", from, to] => :play(:baffle(parse_spot(from), parse_spot(to)))

@@ -1,4 +1,5 @@
 // Handles one connection: it runs each line as a command, and sends whatever is in its outbox.
+import cores
 import net
 import shared_state
 import tasks
@@ -6,7 +7,8 @@ import server/listener
 import ./dish
 import ./game
 import ./lobby { ClientId, Shared }
-import ./protocol
+import ./protocol { Command }
+import ./strategy { Advice, Position }
 import ./timekeeper
 
 const max_line_size = 256
@@ -33,7 +35,11 @@ fn disconnect(id: ClientId) {
 
 pub fn handle_connection(edit connection: listener.Connection) {
   // **It waits for input only in the way that news can interrupt.**
-  claim never uses network except [listener.Connection.read_line_or, listener.Connection.send]
+  claim never uses network except [
+    listener.Connection.read_line_or,
+    listener.Connection.send,
+    listener.Connection.flush,
+  ]
 
   session = Session { id: shared_state.change(Shared, (state, _) => state.connect()) }
   id = session.id
@@ -71,21 +77,37 @@ pub fn handle_connection(edit connection: listener.Connection) {
       refuse(id, "That line is too long.")
       is_overlong = false
     } else if not typed.trim().is_empty() {
-      run_line(id, typed)
+      run_line(edit connection, id, typed)
     }
   }
 }
 
-fn run_line(id: ClientId, line: [u8]) {
+fn run_line(edit connection: listener.Connection, id: ClientId, line: [u8]) {
   command = protocol.parse(line) catch mistyped { return refuse(id, mistyped.hint) }
+  var advice: Advice? = none
+  while try_command(id, command, advice) is some(position) {
+    // In a burst of hints, the connection would otherwise hold its news back for seconds.
+    connection.flush()
+    advice = cores.compute(() => strategy.advise(position)) else return  // This task was canceled.
+  }
+}
+
+// Runs the command or refuses it, unless it first needs advice on the position that's returned.
+fn try_command(id: ClientId, command: Command, advice: Advice?) -> Position? {
   timekeeper.catch_up(id)
-  shared_state.change(Shared, (state, tx) => state.run(edit tx, id, command)) catch refusal {
-    refuse(id, match refusal {
+  shared_state.change(
+    Shared,
+    (state, tx) => state.run(edit tx, id, command, advice),
+  ) catch failure {
+    refuse(id, match failure {
+      lobby.NeedsAdvice(need) => return need.position
       lobby.Refusal(reason) => reason.message
       game.Refusal(reason) => reason.message
       dish.Refusal(reason) => reason.message
     })
   }
+
+  none
 }
 
 // This goes through the outbox, so that it stays in order with the news of other players.
