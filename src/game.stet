@@ -10,8 +10,12 @@ pub const max_baffle_length = 3
 
 pub type Move = grow(Spot) | baffle(from: Spot, to: Spot) | inlet(Inlet)
 
+// How well a computer player plays.
+pub type Level = easy | hard
+
 pub data Player {
   name: Text,
+  level: Level? = none,  // A person has none.
   has_left: Bool = false,
   missed_last_turn: Bool = false,  // They ran out of time on their own latest turn.
 }
@@ -35,15 +39,13 @@ pub table Refusal | message: Str {
   inlet_covered   | "A crystal has covered that inlet."
 }
 
-pub fn Game.new(names: [Text], turn_time: Duration, now: MonotonicTime) -> Game {
-  require 2 <= names.size <= max_players
-  claim result.turn == 0 and result.players.size == names.size
-  claim every seat, player in result.players { player.name == names[seat] and not player.has_left }
-  claim every player in result.players { not player.missed_last_turn }
+pub fn Game.new(players: [Player], turn_time: Duration, now: MonotonicTime) -> Game {
+  require 2 <= players.size <= max_players
+  proved require every player in players { not player.has_left and not player.missed_last_turn }
+  claim result.turn == 0 and result.players == players
   claim result.turn_time == turn_time and result.deadline == now + turn_time
 
-  players = names.map(name => Player { name })
-  Game { dish: Dish.new(names.size), players, turn_time, deadline: now + turn_time }
+  Game { dish: Dish.new(players.size), players, turn_time, deadline: now + turn_time }
 }
 
 // ## The rules of a move
@@ -128,7 +130,10 @@ pub fn Game.to_move(self) -> Seat? {
   if @ending() is none { @turn % @players.size } else { none }
 }
 
-pub fn Game.is_overdue(self, now: MonotonicTime) -> Bool { now >= @deadline }
+// A computer player has no clock.
+pub fn Game.is_overdue(self, now: MonotonicTime) -> Bool {
+  now >= @deadline and @players[@turn % @players.size].level is none
+}
 
 // Rounded up, so that a player who can still move is never told 0.
 pub fn Game.seconds_left(self, now: MonotonicTime) -> Int {
@@ -144,9 +149,10 @@ pub fn Game.check_turn(self, seat: Seat, now: MonotonicTime) {
 // Makes a move, and then releases the particles.
 pub fn Game.play(edit self, seat: Seat, move: Move, now: MonotonicTime, edit rng: Rng) -> Report {
   // **A move is accepted exactly when it's legal, in turn and in time,** and a refused one changes
-  // nothing.
+  // nothing. A computer player is always in time.
+  spec is_in_time = now < old @deadline or (old @players).get(seat)?.level is not none
   claim succeeds
-    == ((old self).to_move() == seat and now < old @deadline and is_legal(old @dish, seat, move))
+    == ((old self).to_move() == seat and is_in_time and is_legal(old @dish, seat, move))
   claim if fails { identical(self, old self) }
 
   // **The turn goes to the next player who's still there.**
@@ -204,6 +210,9 @@ pub fn Game.play(edit self, seat: Seat, move: Move, now: MonotonicTime, edit rng
 pub fn Game.miss_turn(edit self, seat: Seat, now: MonotonicTime, edit rng: Rng) -> Report {
   // **Nobody loses a turn before their time is up,** or misses two in a row and stays.
   proved require @to_move() == seat and now >= @deadline and not @players[seat].missed_last_turn
+
+  // **A computer player never runs out of time.**
+  proved require @players[seat].level is none
 
   // The player stays, and the next one who's still there has a whole turn.
   claim @players

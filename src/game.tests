@@ -31,6 +31,16 @@ test "a move is in time until the deadline, and a missed turn has a release" {
   expect game.turn == 2 and game.deadline == deadline + 120s
 }
 
+test "a computer player's move is never late, and the next turn has its full time" {
+  players = [Player { name: "hard1", level: :hard }, Player { name: "ann" }]
+  var game = Game.new(players, 120s, outset), rng = random.new(1)
+  late = outset + 1h
+  expect not game.is_overdue(late)
+
+  _ = game.play(0, :inlet(1), late, edit rng)
+  expect not game.is_overdue(late + 120s - 1us) and game.is_overdue(late + 120s)
+}
+
 test "a chosen inlet is used for one release" {
   var game = new_game(names[..2]), rng = random.new(1)
   expect game.play(0, :inlet(7), outset, edit rng).catches.map(caught => caught.inlet) == [7, 7, 7]

@@ -4,7 +4,7 @@ import random
 import shared_state { SharedState, Table, Tx, Visitor }
 import tasks
 import ./dish { Seat, max_players }
-import ./game { Game, Move }
+import ./game { Game, Move, Player }
 import ./narration
 import ./particles { Entry }
 import ./protocol { Command, Name }
@@ -191,7 +191,7 @@ fn Lobby.start(edit self, edit tx: Tx, room_name: Name) {
   if room.game is not none { fail Refusal.game_under_way }
   if room.members.size < 2 { fail Refusal.too_few_players }
 
-  room.game = Game.new(room.members.map(member => member.name), @turn_time, @now)
+  room.game = Game.new(room.members.map(member => Player { name: member.name }), @turn_time, @now)
   news = "The game begins. The order of play is {room.roster()}.\n"
   room.members.push(room.members.remove(0))  // Someone else goes first next time.
   @tell_room(edit tx, room_name, news)

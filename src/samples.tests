@@ -1,14 +1,16 @@
 // Helpers for tests that set up a game, or a dish by naming its spots.
 import random { Rng }
 import ./dish { Dish, PlayerCount, Seat }
-import ./game { Game }
+import ./game { Game, Player }
 import ./grid { Spot }
 import ./particles
 
 // When a game begins. Most tests let no time pass.
 pub const outset = MonotonicTime.distant_past()
 
-pub fn new_game(names: [Text]) -> Game { Game.new(names, 120s, outset) }
+pub fn new_game(names: [Text]) -> Game {
+  Game.new(names.map(name => Player { name }), 120s, outset)
+}
 
 pub fn spot(name: Str) -> Spot { grid.parse(name) else panic("there's no spot {name}") }
 

@@ -1,7 +1,9 @@
-// What a move is worth, and which are best. Nothing here sees more of a game than its dish.
+// What a move is worth, and which one a computer player makes. Nothing here sees more of a game
+// than its dish.
+import random { Rng }
 import ./dish { Dish, Seat }
 import ./forecast { Odds, odds_of }
-import ./game { Move }
+import ./game { Level, Move }
 import ./grid { spot_count }
 import ./particles
 
@@ -66,4 +68,16 @@ fn pick_best(take rest: List<Rating>) -> List<Rating> {
   }
 
   best
+}
+
+// ## Computer players
+
+// There's always a move to make, since a game ends when its last inlet is covered.
+pub fn choose(level: Level, position: Position, edit rng: Rng) -> Move {
+  match level {
+    :easy => rng.choice(growing_moves(position))
+      else rng.choice(inlet_moves(position))
+      else panic("an inlet is open")
+    :hard => advise(position).best[0].move
+  }
 }

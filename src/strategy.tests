@@ -37,9 +37,7 @@ test "a tie is within a millionth of the best that's left" {
 }
 
 test "with fewer than three moves, all are advised" {
-  var dish = Dish.new(2)
-  dish.set_baffle(spots("f10 h10 g9 g11"))
-  var rng = random.new(1)
+  var dish = walled_in(), rng = random.new(1)
   for inlet in 1..=6 {
     while particles.lets_in(dish, :any_inlet, inlet) {
       _ = particles.release(edit dish, :only(inlet), edit rng)
@@ -54,6 +52,29 @@ test "covering the last inlet leaves no chance, and is worth 1" {
   samples.cover_all_inlets_but_one(edit dish)
   rating = rate(Position { dish, seat: 0 }, :grow(spot("a13")))
   expect rating.odds is none and rating.worth() == 1.0
+}
+
+// Easy makes just these moves from the first seat, and each about as often.
+fn expect_even_choice(dish: Dish, moves: [Move]) {
+  position = Position { dish, seat: 0 }
+  var rng = random.new(1)
+  made = List.filled_by(500 * moves.size, _ => choose(:easy, position, edit rng))
+  expect made.all(move => moves.has(move))
+  for move in moves {
+    expect 420 < made.count(one => one == move) < 580  // The deviation is 21.
+  }
+}
+
+test "easy grows at any legal spot, however many of its cells that touches" {
+  var dish = Dish.new(2)
+  samples.grow_along(edit dish, 0, "g9 h9")
+  expect_even_choice(dish, grows("g8 h8 f9 i9 f10 h10 g11"))
+}
+
+test "with nowhere to grow, easy chooses any open inlet" {
+  var dish = walled_in()
+  samples.grow_along(edit dish, 1, "m9 m8 m7 m6 m5 m4 m3 m2 m1")
+  expect_even_choice(dish, List.filled_by(7, i => Move.inlet(i + 2)))
 }
 
 // ## Against a plain model
@@ -81,7 +102,7 @@ fn try_every_move(dish: Dish, seat: Seat) -> List<Tried> {
   tried
 }
 
-test "the advice agrees with a plain model" (players: PlayerCount, seed: u64) {
+test "the advice, and hard's move, agree with a plain model" (players: PlayerCount, seed: u64) {
   var rng = random.new(seed)
   dish = cluttered(players, edit rng)
   seat = rng.below(players)
@@ -89,6 +110,7 @@ test "the advice agrees with a plain model" (players: PlayerCount, seed: u64) {
 
   best = advise(Position { dish, seat }).best
   expect best.size == min(3, rest.size)
+  expect best.is_empty() or choose(:hard, Position { dish, seat }, edit rng) == best[0].move
   for rating in best {
     tied = rest.filter(one => rest.all(other => other.worth <= one.worth + 0.000001))
     first = tied.min_by(one => one.order) else panic("a move is left")
