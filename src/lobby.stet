@@ -4,7 +4,7 @@ import random
 import shared_state { SharedState, Table, Tx, Visitor }
 import tasks
 import ./dish { Seat, max_players }
-import ./game { Game, Move, Player }
+import ./game { Game, Level, Move, Player }
 import ./narration
 import ./particles { Entry }
 import ./protocol { Command, Name }
@@ -23,10 +23,13 @@ pub type ClientId = Int
 pub data Outbox { text: Text = "", is_last: Bool = false }
 
 data Client { outbox: Outbox = Outbox {}, room: Name? = none }
-data Member { client: ClientId, name: Name }
+type Kind = person(ClientId) | bot(Level)
+data Member { name: Name, kind: Kind }
 
-// A room exists only while it has members, and has a game only until that's over.
-data Room { members: List<Member> = [], game: Game? = none }
+// A room has a game only until that's over.
+type Room { members: List<Member>, game: Game? = none }
+  // **No room or game goes on without a person in it.**
+  claim any member in @members { member.kind is :person(_) }
 
 pub type Lobby {
   clients: Table<ClientId, Client> = Table(),
@@ -44,6 +47,7 @@ pub table Refusal | message: Str {
   too_few_players | "A game needs at least two players."
   game_under_way  | "That room's game has already started."
   no_game         | "No game is under way. Type start to begin one."
+  no_such_bot     | "No computer player here has that name."
 }
 
 // Advice takes too long to work out in a change. So a `hint` fails with this, until it's run with
@@ -93,7 +97,9 @@ pub fn Lobby.tell(edit self, edit tx: Tx, id: ClientId, text: Str) {
 }
 
 fn Lobby.tell_room(edit self, edit tx: Tx, room: Name, text: Str) {
-  for id in @rooms.at(room).members.map(member => member.client) { @tell(edit tx, id, text) }
+  for id in @rooms.at(room).members.filter_map(member => member.client()) {
+    @tell(edit tx, id, text)
+  }
 }
 
 // ## Commands
@@ -108,6 +114,8 @@ pub fn Lobby.run(edit self, edit tx: Tx, id: ClientId, command: Command, advice:
     :help => @tell(edit tx, id, protocol.help(@turn_time))
     :rooms => @tell(edit tx, id, @list_rooms())
     :join(room, player) => @join(edit tx, id, room, player)
+    :bot(level) => @add_bot(edit tx, @room_of(id), level)
+    :dismiss(name) => @dismiss(edit tx, @room_of(id), name)
     :start => @start(edit tx, @room_of(id))
     :look(entry) => @tell(edit tx, id, @look(id, entry))
     :hint => @tell(edit tx, id, @hint(id, advice))
@@ -146,12 +154,26 @@ fn Lobby.list_rooms(self) -> Text {
 
 fn Lobby.join(edit self, edit tx: Tx, id: ClientId, room_name: Name, name: Name) {
   if @clients.at(id).room is not none { fail Refusal.already_in_room }
-  edit room = @rooms.get_or_insert(room_name, Room {})
-  if room.game is not none { fail Refusal.game_under_way }
-  if room.members.size >= max_players { fail Refusal.room_full }
-  if room.members.any(member => member.name == name) { fail Refusal.name_taken }
+  member = Member { name, kind: :person(id) }
+  if edit @rooms.get_to_edit(room_name) is some(room) {
+    room.admit(member)
+  } else {
+    @rooms.put(room_name, Room { members: [member] })
+  }
 
-  room.members.push(Member { client: id, name })
+  @clients.at_to_edit(id).room = room_name
+  @announce_arrival(edit tx, room_name, name)
+}
+
+fn Room.admit(edit self, take newcomer: Member) {
+  if @game is not none { fail Refusal.game_under_way }
+  if @members.size >= max_players { fail Refusal.room_full }
+  if @has_member(newcomer.name) { fail Refusal.name_taken }
+  @members.push(newcomer)
+}
+
+fn Lobby.announce_arrival(edit self, edit tx: Tx, room_name: Name, name: Name) {
+  room = @rooms.at(room_name)
   news = "{name} joins {room_name}. Here now: {room.roster()}.\n"
   advice = if room.members.size < 2 {
     "Wait for another player.\n"
@@ -159,7 +181,6 @@ fn Lobby.join(edit self, edit tx: Tx, id: ClientId, room_name: Name, name: Name)
     "Type start to begin.\n"
   }
 
-  @clients.at_to_edit(id).room = room_name
   @tell_room(edit tx, room_name, news + advice)
 }
 
@@ -173,9 +194,11 @@ fn Lobby.leave(edit self, edit tx: Tx, id: ClientId) {
   claim before Game.leave(_, _, now) { now == old @now }
 
   room_name = @clients.at_to_edit(id).room.take() else panic("the client is in a room")
+  people = @rooms.at(room_name).members.count(member => member.kind is :person(_))
+  if people == 1 { return @rooms.remove(room_name) }
+
   edit room = @rooms.at_to_edit(room_name)
   member = room.members.remove(room.position_of(id))
-  if room.members.is_empty() { return @rooms.remove(room_name) }
   if edit room.game is some(running) { running.leave(seat_of(running, member), @now) }
 
   @tell_room(edit tx, room_name, "{member.name} leaves.\n")
@@ -191,7 +214,8 @@ fn Lobby.start(edit self, edit tx: Tx, room_name: Name) {
   if room.game is not none { fail Refusal.game_under_way }
   if room.members.size < 2 { fail Refusal.too_few_players }
 
-  room.game = Game.new(room.members.map(member => Player { name: member.name }), @turn_time, @now)
+  players = room.members.map(member => Player { name: member.name, level: member.level() })
+  room.game = Game.new(players, @turn_time, @now)
   news = "The game begins. The order of play is {room.roster()}.\n"
   room.members.push(room.members.remove(0))  // Someone else goes first next time.
   @tell_room(edit tx, room_name, news)
@@ -225,7 +249,7 @@ spec fn Lobby.is_seated(self, id: ClientId, running: Game, seat: Seat) -> Bool {
   name = @clients.get(id)?.room else return false
   room = @rooms.get(name) else return false
   identical(room.game, running) and seat < running.players.size and any member in room.members {
-    member.client == id and member.name == running.players[seat].name
+    member.client() == id and member.name == running.players[seat].name
   }
 }
 
@@ -265,8 +289,9 @@ fn Lobby.show_position(edit self, edit tx: Tx, room_name: Name) {
   running = room.game else return
   position = narration.position(running, :any_inlet)
   for member in room.members {
+    id = member.client() else continue
     prompt = narration.prompt(running, seat_of(running, member), @now)
-    @tell(edit tx, member.client, position + prompt)
+    @tell(edit tx, id, position + prompt)
   }
 
   if running.ending() is not none { @rooms.at_to_edit(room_name).game = none }
@@ -278,15 +303,48 @@ fn seat_of(running: Game, member: Member) -> Seat {
 }
 
 fn Room.position_of(self, id: ClientId) -> Size {
-  @members.find_where(member => member.client == id) else panic("a client is a member of its room")
+  @members.find_where(member => member.client() == id)
+    else panic("a client is a member of its room")
 }
 
 fn Room.client_named(self, name: Str) -> ClientId {
-  @members.first_where(member => member.name == name)?.client
+  @members.first_where(member => member.name == name)?.client()
     else panic("a player who hasn't left is a member")
 }
 
+fn Room.has_member(self, name: Str) -> Bool { @members.any(member => member.name == name) }
+
 fn Room.roster(self) -> Text { @members.map(member => member.name).join(", ") }
+
+fn Member.client(self) -> ClientId? {
+  if @kind is :person(id) { id } else { none }
+}
+
+fn Member.level(self) -> Level? {
+  if @kind is :bot(level) { level } else { none }
+}
+
+// ## Computer players
+
+fn Lobby.add_bot(edit self, edit tx: Tx, room_name: Name, level: Level) {
+  edit room = @rooms.at_to_edit(room_name)
+  var number = 1
+  while room.has_member("{level.name}{number}") { number += 1 }
+
+  name: Name = "{level.name}{number}"
+  room.admit(Member { name, kind: :bot(level) })
+  @announce_arrival(edit tx, room_name, name)
+}
+
+fn Lobby.dismiss(edit self, edit tx: Tx, room_name: Name, name: Str) {
+  edit room = @rooms.at_to_edit(room_name)
+  if room.game is not none { fail Refusal.game_under_way }
+  at = room.members.find_where(member => member.name == name and member.kind is :bot(_))
+    else fail Refusal.no_such_bot
+
+  member = room.members.remove(at)
+  @tell_room(edit tx, room_name, "{member.name} leaves.\n")
+}
 
 // ## Clocks
 
@@ -311,7 +369,7 @@ spec fn Lobby.is_out_of_time_again(self, id: ClientId, room_name: Name) -> Bool 
   player = running.players[running.turn % running.players.size]
   @now >= running.deadline
     and player.missed_last_turn
-    and any member in room.members { member.client == id and member.name == player.name }
+    and any member in room.members { member.client() == id and member.name == player.name }
 }
 
 // Does nothing unless the room has a game whose turn has run out of time.

@@ -45,7 +45,9 @@ fn Lobby.expect_consistent(self) {
   for name in @rooms.keys() {
     room = @rooms.at(name)
     expect 1 <= room.members.size <= 4
-    expect room.members.all(member => @clients.at(member.client).room == name)
+    people = room.members.filter_map(member => member.client())
+    expect not people.is_empty() and people.all(id => @clients.at(id).room == name)
+    expect Set.of(room.members.map(member => member.name)).size == room.members.size
     if room.game is some(running) {
       seat = running.to_move() else panic("a game that's over is cleared away")
       expect room.members.any(member => member.name == running.players[seat].name)

@@ -594,6 +594,65 @@ test "a hint that races the end of its game comes before it, or is refused" with
   })
 }
 
+// ## Computer players
+
+test "computer players take places as people do, and go with the last person" with scenarios {
+  with_server(() => {
+    gather("lab", ["ann"])
+    expect send("ann", "bot hard\n")
+      == "hard1 joins lab. Here now: ann, hard1.\nType start to begin.\n"
+    expect last_line(send("bob", "rooms\n")) == "lab: ann, hard1"
+    expect send("ann", "bot easy\nbot hard\n").contains("Here now: ann, hard1, easy1, hard2.\n")
+    expect send("ann", "bot easy\n") == "Refused: That room is full.\n"
+    expect send("bob", "join lab bob\n") == "Refused: That room is full.\n"
+
+    expect send("ann", "dismiss hard1\n") == "hard1 leaves.\n"
+    expect send("bob", "join lab hard2\n") == "Refused: Someone in that room has that name.\n"
+    expect send("ann", "bot hard\n").contains("Here now: ann, easy1, hard2, hard1.\n")
+    _ = send("ann", "quit\n")
+    expect send("bob", "rooms\n").starts_with("No room is waiting")
+  })
+}
+
+test "bot and dismiss need a room with no game, and a level or a computer player" with scenarios {
+  with_server(() => {
+    _ = receive("ann")
+    expect send("ann", "bot hard\ndismiss hard1\nhint\n")
+      == "Refused: Join a room first: join ROOM NAME\n".repeat(3)
+
+    _ = send("ann", "join lab hard1\n")
+    expect send("ann", "bot\nbot tough\nbot very hard\n")
+      == "Refused: A computer player is easy or hard.\n".repeat(3)
+    expect send("ann", "bot hard\n").starts_with("hard2 joins lab.")
+    expect send("ann", "dismiss hard1\ndismiss easy1\ndismiss not-even-a-name\n")
+      == "Refused: No computer player here has that name.\n".repeat(3)
+    expect send("ann", "hint\n") == "Refused: No game is under way. Type start to begin one.\n"
+
+    _ = send("ann", "start\n")
+    expect send("ann", "bot easy\ndismiss hard2\n")
+      == "Refused: That room's game has already started.\n".repeat(2)
+  })
+}
+
+test "of two who add or dismiss a computer player at once, only one can" with scenarios {
+  with_server(() => {
+    players = ["ann", "bob"]
+    gather("lab", ["ann", "bob", "cy"])
+    (added, dismissed) = simulate(
+      only: [],
+      () => (
+        tasks.map(players, player => send(player, "bot easy\n")),
+        tasks.map(players, player => send(player, "dismiss EASY1\n")),
+      ),
+    )
+
+    expect added.count(reply => reply.contains("Refused: That room is full.")) == 1
+    expect dismissed.count(reply => reply.contains("Refused: No computer player")) == 1
+    expect receive("cy")
+      == "easy1 joins lab. Here now: ann, bob, cy, easy1.\nType start to begin.\neasy1 leaves.\n"
+  })
+}
+
 // ## Connections
 
 test "a blank, mistyped or overlong line leaves the connection open" with scenarios {

@@ -1,6 +1,6 @@
 // Reads the lines that players type.
 import ./dish { Inlet }
-import ./game { Move }
+import ./game { Level, Move }
 import ./grid { Spot }
 import ./narration
 import ./particles { Entry }
@@ -13,6 +13,8 @@ pub type Command =
   | help
   | rooms
   | join(room: Name, player: Name)
+  | bot(Level)
+  | dismiss(name: Text)
   | start
   | look(Entry)
   | hint
@@ -60,6 +62,9 @@ pub fn parse(line: [u8]) -> Command fails Mistyped {
     ["help"] => :help
     ["rooms"] => :rooms
     ["join", room, player] => :join(parse_name(room), parse_name(player))
+    ["bot", word] if Level.from_name(word) is some(level) => :bot(level)
+    ["bot", ..] => fail Mistyped { hint: "A computer player is easy or hard." }
+    ["dismiss", name] => :dismiss(name)
     ["start"] => :start
     ["look"] => :look(:any_inlet)
     ["look", number] => :look(:only(parse_inlet(number)))
@@ -108,7 +113,8 @@ test "any move reads back, in either case" (move: Move) {
 }
 
 test "no line panics, or gets a hint that a terminal would obey" (rest: List<u8>) {
-  start = each("", "join ", "join lab ", "look ", "grow ", "baffle c4 ", "inlet ")
+  start =
+    each("", "join ", "join lab ", "look ", "grow ", "baffle c4 ", "inlet ", "bot ", "dismiss ")
   hint = {
     _ = parse(concat([start, rest]))
     ""
