@@ -130,9 +130,12 @@ pub fn Game.to_move(self) -> Seat? {
   if @ending() is none { @turn % @players.size } else { none }
 }
 
+// None if the turn is a person's.
+pub fn Game.level_to_move(self) -> Level? { @players[@turn % @players.size].level }
+
 // A computer player has no clock.
 pub fn Game.is_overdue(self, now: MonotonicTime) -> Bool {
-  now >= @deadline and @players[@turn % @players.size].level is none
+  now >= @deadline and @level_to_move() is none
 }
 
 // Rounded up, so that a player who can still move is never told 0.

@@ -281,7 +281,7 @@ fn Lobby.play(edit self, edit tx: Tx, id: ClientId, move: Move) {
 }
 
 // Each release gets a fresh seed, so watching earlier ones doesn't help to predict it.
-fn fresh_rng() -> random.Rng { random.new(Random.bytes(8).load_le64(0)) }
+pub fn fresh_rng() -> random.Rng { random.new(Random.bytes(8).load_le64(0)) }
 
 // Tells each player where the game stands, and clears it away if it's over.
 fn Lobby.show_position(edit self, edit tx: Tx, room_name: Name) {
@@ -344,6 +344,32 @@ fn Lobby.dismiss(edit self, edit tx: Tx, room_name: Name, name: Str) {
 
   member = room.members.remove(at)
   @tell_room(edit tx, room_name, "{member.name} leaves.\n")
+}
+
+pub fn Lobby.rooms_awaiting_bots(self) -> List<Name> {
+  @rooms.keys_where((_, room) => room.game?.level_to_move() is not none)
+}
+
+// All that a computer player is told when it has to move.
+pub data BotTurn { level: Level, position: Position }
+
+pub fn Lobby.bot_turn(self, room_name: Name) -> BotTurn? {
+  running = try @rooms.get(room_name)?.game
+  seat = try running.to_move()
+  BotTurn { level: try running.level_to_move(), position: Position { dish: running.dish, seat } }
+}
+
+// Makes the move that was chosen for this turn, unless its game has gone in the meantime.
+pub fn Lobby.play_bot(edit self, edit tx: Tx, room_name: Name, turn: BotTurn, move: Move) {
+  if @bot_turn(room_name) != turn { return }
+  edit running = @rooms.at_to_edit(room_name).game else panic("the turn is in a game")
+  seat = turn.position.seat
+
+  var rng = fresh_rng()
+  report = running.play(seat, move, @now, edit rng) catch _ { panic("a chosen move is legal") }
+  news = narration.turn(running, seat, move, report)
+  @tell_room(edit tx, room_name, news)
+  @show_position(edit tx, room_name)
 }
 
 // ## Clocks

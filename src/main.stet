@@ -5,6 +5,7 @@ import cli
 import net
 import tasks
 import server/listener
+import ./bots
 import ./lobby { Shared }
 import ./talk
 import ./timekeeper
@@ -27,7 +28,7 @@ fn main() {
       port => Console.line("listening on {address.line_with_port(port)}"),
       connection => talk.handle_connection(edit connection),
       talk.send_goodbye,
-      background: timekeeper.run,
+      background: () => { _ = tasks.all(timekeeper.run, bots.run) },
     )
     if not has_listened { tasks.quit(1) }
   }

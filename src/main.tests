@@ -653,6 +653,112 @@ test "of two who add or dismiss a computer player at once, only one can" with sc
   })
 }
 
+// Sends text, and reads on for as long as the game is waiting for a computer player.
+fn send_and_await_bots(connection: Str, text: Str) -> Text {
+  var seen = send(connection, text)
+  while ["easy", "hard"].any(level => last_line(seen).starts_with("Waiting for {level}")) {
+    news = receive(connection)
+    expect news != ""
+    seen += news
+  }
+
+  seen
+}
+
+// Makes the move that's hinted first, and returns what follows.
+fn follow_hint(player: Str) -> Text {
+  _ = glance(player)
+  send_and_await_bots(player, "{send(player, "hint\n").cut(':').0}\n")
+}
+
+test "hard plays what a hint would put first, when a leaving gives it the turn" with scenarios {
+  with_server(() => {
+    _ = send("ann", "join lab ann\nbot hard\n")
+    begin_game("lab", ["cy"])
+    type_in("ann", "leave\n")
+    news = send_and_await_bots("cy", "")
+    expect news.starts_with("ann leaves.\n")
+    expect news.contains("Waiting for hard1.\n\nhard1 chooses inlet 3.\n")
+  })
+}
+
+test "one person plays a computer player to the end, and it opens the next game" with scenarios {
+  with_server(() => {
+    gather("lab", ["ann"])
+    var seen = send("ann", "bot hard\nstart\n")
+    while not seen.contains("Game over: ") { seen = follow_hint("ann") }
+
+    map = seen.cut_text("Game over: ").0
+    (of_ann, of_bot) = (cells_of("ann", map), cells_of("hard1", map))
+    expect last_line(seen).starts_with(match (of_ann - of_bot).sign() {
+      0 => "ann and hard1 share the win"
+      1 => "ann wins with {of_ann} cells."
+      else => "hard1 wins with {of_bot} cells."
+    })
+
+    type_in("ann", "start\n")
+    wait(800ms)
+    (opening, rest) = glance("ann").cut_text("Waiting for hard1.\n")
+    expect opening.starts_with("The game begins. The order of play is hard1, ann.\n")
+    lines = (rest else panic("hard1 has the turn")).lines()
+    expect lines[1..3]
+      == ["hard1 adds a cell at h10.", "Before the release, the chances from any open inlet are:"]
+    expect lines[23..26].all(line => line.starts_with("A particle from inlet "))
+    expect lines[27].starts_with("Turn 2 of 24.") and lines[48].starts_with("Your turn, ann (b):")
+    expect lines[49..] == ["You have 120 seconds."]
+  })
+}
+
+test "when the clock puts the last person out, the computer players go too" with scenarios {
+  with_turn_seconds(1, () => {
+    gather("lab", ["ann"])
+    _ = send("ann", "bot hard\nbot easy\nstart\n")
+    news = read_until("ann", "You leave lab.\n")
+    expect news.starts_with("\nann runs out of time.\n") and news.count("A particle from") == 9
+    expect news.contains("Waiting for hard1.\n\nhard1 ") and not news.contains("1 runs out")
+    expect news.contains("Waiting for easy1.\n\neasy1 adds a cell")
+      and news.contains("Turn 4 of 24")
+    expect news.ends_with("You have 1 second.\n\nann runs out of time again.\nYou leave lab.\n")
+
+    wait(3s)
+    expect send("ann", "join lab ann\n")
+      == "ann joins lab. Here now: ann.\nWait for another player.\n"
+  })
+}
+
+test "a game goes on between one person and a computer player, and so does the next"
+    with scenarios {
+  with_server(() => {
+    gather("lab", ["ann", "bob"])
+    _ = send("ann", "bot easy\nstart\ngrow j6\n")
+    close("ann")
+    var seen = read_until("bob", "ann leaves.\n")
+    while not seen.contains("Game over: ") { seen += follow_hint("bob") }
+
+    expect seen.count("Waiting for easy1.") == 8 and seen.count("\neasy1 adds a cell at ") == 8
+    expect send("bob", "start\n").starts_with("The game begins. The order of play is bob, easy1.")
+  })
+}
+
+test "however the last person goes on a computer player's turn, the room is gone" with scenarios {
+  with_server(() => {
+    gather("lab", ["ann"])
+    _ = receive("bob")
+    _ = send("ann", "bot hard\nbot easy\nbot easy\nstart\n")
+    if each(none, "leave", "quit") is some(going) {
+      lines = send("ann", "inlet 1\n{going}\n").lines()
+      expect lines.last_items(2)[0] == "Waiting for hard1."
+    } else {
+      type_in("ann", "inlet 1\n")
+      close("ann")
+    }
+
+    wait(5ms)
+    expect send("bob", "join lab bob\n").starts_with("bob joins lab. Here now: bob.\n")
+    expect receive("bob") == ""
+  })
+}
+
 // ## Connections
 
 test "a blank, mistyped or overlong line leaves the connection open" with scenarios {
@@ -892,6 +998,21 @@ test "no clock runs during a shutdown" with scenarios {
 
     expect of_ann.contains("You have 1 second.\n\nann adds a cell at f10.\n")
     expect not of_ann.contains("runs out") and not of_bob.contains("runs out")
+  })
+}
+
+test "no computer player moves during a shutdown" with scenarios {
+  with_server(() => {
+    gather("lab", ["ann"])
+    _ = send("ann", "bot {each("easy", "hard")}\nstart\ngrow f")
+
+    // Half a line keeps the connection open after the move.
+    heard = during_shutdown(() => {
+      write_bytes_until("ann", "10\nloo", 10s, so_far => so_far.is_closed()).bytes().utf8_lossy()
+    })
+
+    expect heard.starts_with("\nann adds a cell at f10.\n") and heard.count("A particle from") == 3
+    expect heard.contains("Waiting for ") and not heard.contains("Turn 3 of 24")
   })
 }
 

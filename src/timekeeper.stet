@@ -35,7 +35,7 @@ pub fn catch_up(id: ClientId) {
 
 // Time stands still in a shutdown, so that the clock can't hand anyone a game that's being
 // abandoned.
-fn update_time() {
+pub fn update_time() {
   if listener.is_draining() { return }
   shared_state.change(Shared, (state, _) => state.set_time(Clock.monotonic()))
 }

@@ -1,0 +1,37 @@
+// Makes the computer players' moves, without waiting for anyone to type.
+import cores
+import shared_state
+import tasks
+import server/listener
+import ./lobby { Shared }
+import ./protocol { Name }
+import ./strategy
+import ./timekeeper
+
+const tick = 50ms
+const max_thinking = 64  // at one time. The others wait for these.
+
+pub fn run() {
+  while tasks.sleep(tick) is :woke and not listener.is_draining() {
+    rooms = shared_state.read(Shared, state => state.rooms_awaiting_bots())
+    tasks.each_index(rooms.size, max_tasks: max_thinking, i => {
+      // A panic here would otherwise end every game. The turn is tried again at the next tick.
+      tasks.isolated(() => take_turn(rooms[i])) catch stop {
+        Log.line("a computer player was interrupted: {stop}")
+      }
+    })
+  }
+}
+
+fn take_turn(room: Name) {
+  turn = shared_state.read(Shared, state => state.bot_turn(room)) else return
+  dice = lobby.fresh_rng()
+  move = cores.compute(() => {
+    var rng = copy dice
+    strategy.choose(turn.level, turn.position, edit rng)
+  }) else return  // This task was canceled.
+
+  if listener.is_draining() { return }
+  timekeeper.update_time()
+  shared_state.change(Shared, (state, tx) => state.play_bot(edit tx, room, turn, move))
+}
