@@ -1,6 +1,6 @@
 // Plays many whole games at once on the built server, over real sockets, beside a client that has
-// stopped reading. Then it lets the real clock end as many. The program's path is in PROGRAM, and a
-// free port in PORT.
+// stopped reading. Then it lets the real clock end as many, and times computer players beside a
+// flood of hints. The program's path is in PROGRAM, and a free port in PORT.
 import exec
 import net
 import settings
@@ -83,6 +83,60 @@ fn sit_through_game(port: net.Port, room: Int) {
   if stalled.next() is none { panic("the stalled client was sent nothing") }
 }
 
+// Reads a line at a time, for when messages may run together.
+type LineReader { client: net.Conn, lines: Deque<Text> = Deque(), partial: Text = "" }
+
+fn LineReader.next_line(edit self) -> Text {
+  loop {
+    if @lines.pop_front() is some(line) { return line }
+    text = @partial + (@client.next() else panic("the server hung up")).utf8_lossy()
+    for line in text.split('\n') { @lines.push_back(line) }
+    @partial = @lines.pop_back() else panic("a split has a last part")
+  }
+}
+
+// Plays game after game against three hard computer players for five seconds, by following hints.
+fn play_against_bots(port: net.Port, room: Int) {
+  var reader = LineReader { client: net.connect("127.0.0.1", port) }
+  reader.client.add("join room{room} ann\nbot hard\nbot hard\nbot hard\nstart\n".bytes)
+  began = Clock.monotonic()
+  var turn_began = began, hinted: Text? = none
+  loop {
+    line = reader.next_line()
+    now = Clock.monotonic()
+    if line.starts_with("Refused") or line.contains("runs out") { panic("ann read: {line}") }
+    match line.words().list() {
+      ["Waiting", ..] => turn_began = now
+      [name, "adds" | "chooses", ..] if name != "ann" and now - turn_began > 1s =>
+        panic("{name} took {now - turn_began}")
+      ["grow" | "inlet", ..] if hinted is none => hinted = line.cut(':').0
+      ["Your", "turn,", ..] => reader.client.add("{hinted.take() else "hint"}\n".bytes)
+      ["Game", "over:", ..] if now - began > 5s => return
+      ["Game", "over:", ..] => reader.client.add("start\n".bytes)
+      else => {}
+    }
+  }
+}
+
+// Keeps 2,000 hints waiting for their answers, for the whole of a turn of two seconds.
+fn flood_with_hints(port: net.Port) {
+  var reader = LineReader { client: net.connect("127.0.0.1", port) }, answers = 0
+  began = Clock.monotonic()
+  reader.client.add("join flood bob\nbot easy\nstart\n{"hint\n".repeat(2000)}".bytes)
+  loop {
+    line = reader.next_line()
+    if line == "bob runs out of time." { break }
+    if line.starts_with("grow h10: ") {
+      reader.client.add("hint\n".bytes)
+      answers += 1
+    }
+  }
+
+  took = Clock.monotonic() - began
+  if answers == 0 { panic("no hint was answered") }
+  if took < 2s or took > 3s { panic("a turn of 2s took {took}") }
+}
+
 fn with_server<E>(turn_seconds: Int, act: fn(net.Port) fails E) {
   program = Env.get("PROGRAM") else panic("PROGRAM isn't set")
   port = settings.port("PORT") else panic("PORT isn't set")
@@ -107,5 +161,12 @@ fn main() {
 
   with_server(1, port => {
     _ = tasks.map_index(room_count, room => sit_through_game(port, room))
+  })
+
+  with_server(2, port => {
+    _ = tasks.all(
+      () => flood_with_hints(port),
+      () => tasks.each_index(20, room => play_against_bots(port, room)),
+    )
   })
 }
