@@ -412,3 +412,105 @@ test "through game after game, each turn is its player's, and only their room he
     trial.state.expect_consistent()
   }
 }
+
+// ## Among computer players
+// These use a Trial's clients, and not its model.
+
+// A move that has been chosen, and not yet made.
+data Thought { turn: BotTurn, move: Move }
+
+fn Trial.think(self, edit rng: Rng) -> Thought? {
+  turn = try @state.bot_turn("lab")
+  Thought { turn, move: strategy.choose(turn.level, turn.position, edit rng) }
+}
+
+fn Trial.act_on(edit self, thought: Thought) -> List<Text> {
+  var tx = Tx.for_test()
+  @state.play_bot(edit tx, "lab", thought.turn, thought.move)
+  @take_news()
+}
+
+fn Trial.mover_in_lab(self) -> Text {
+  running = @game_in(0) else return ""
+  running.players[running.turn % running.players.size].name
+}
+
+test "a computer player's move is made once, and only if its turn is still there" {
+  var trial = Trial.new(), rng = random.new(1)
+  for command in [Command.join("lab", "p0"), :bot(:hard)] { _ = trial.send(0, command) }
+  for who in 1..3 { _ = trial.send(who, :join("lab", "p{who}")) }
+  for command in [Command.start, :leave] { _ = trial.send(0, command) }
+  thought = trial.think(edit rng) else panic("hard1 has the turn")
+
+  _ = trial.send(1, :leave)
+  if each(true, false) {
+    expect trial.act_on(thought)[2].starts_with("\nhard1 ")
+  } else {
+    // A new room gets to the same position, but with another level to move.
+    for command in [Command.leave, :join("lab", "p2"), :bot(:easy), :bot(:easy)] {
+      _ = trial.send(2, command)
+    }
+
+    _ = trial.send(3, :join("lab", "p3"))
+    for command in [Command.start, :leave] { _ = trial.send(2, command) }
+    expect trial.state.bot_turn("lab")?.position == thought.turn.position
+  }
+
+  expect trial.act_on(thought).all(text => text.is_empty())
+}
+
+test "whatever happens while computer players think, they move on just their own turns" (
+  seed: u64,
+) {
+  var trial = Trial.new(), rng = random.new(seed), thoughts = List<Thought>(), tx = Tx.for_test()
+  for _ in 0..250 {
+    (before, mover) = (trial.game_in(0), trial.mover_in_lab())
+    is_bots_turn = mover.starts_with("easy") or mover.starts_with("hard")
+    expect trial.state.rooms_awaiting_bots().has("lab") == is_bots_turn
+
+    who = rng.below(2)
+    match rng.below(100) {
+      0..=9 => _ = trial.send(who, :join("lab", "p{who}"))
+      10..=19 => _ = trial.send(who, :bot(if rng.chance(0.2) { :hard } else { :easy }))
+      20..=22 => _ = trial.send(who, :dismiss(["easy1", "hard1", "p0"][rng.below(3)]))
+      23..=29 => _ = trial.send(who, :start)
+      30 => _ = trial.send(who, :leave)
+      31 => {
+        trial.state.disconnect(edit tx, trial.ids[who])
+        trial.ids[who] = trial.state.connect()
+      }
+      32..=33 => {
+        trial.state.run_with_advice(edit tx, trial.ids[who], :hint) catch _ {}
+        for reader, text in trial.take_news() {
+          expect text.is_empty() != (reader == who and mover == "p{who}")
+        }
+
+        expect trial.game_in(0) == before
+      }
+      34..=39 => {
+        trial.state.set_time(trial.state.now + 120s)
+        for id in copy trial.ids { trial.state.catch_up(edit tx, id) }
+        if is_bots_turn { expect trial.game_in(0) == before }
+      }
+      40..=59 => _ = trial.send(who, :play(trial.some_move(who, edit rng)))
+      60..=74 => if trial.think(edit rng) is some(thought) { thoughts.push(thought) }
+      else => {
+        if thoughts.is_empty() { continue }
+        thought = thoughts.remove(rng.below(thoughts.size))
+        news = trial.act_on(thought).filter(text => not text.is_empty())
+        if before is some(running)
+            and mover.starts_with(thought.turn.level.name)
+            and thought.turn.position
+              == Position { dish: running.dish, seat: running.turn % running.players.size } {
+          expect not news.is_empty() and trial.mover_in_lab() != mover
+          expect news.all(text => text.starts_with("\n{mover} ") and not text.contains("sets a"))
+        } else {
+          expect news.is_empty() and trial.game_in(0) == before
+        }
+      }
+    }
+
+    _ = trial.take_news()
+    trial.state.expect_consistent()
+  }
+}
