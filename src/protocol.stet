@@ -27,24 +27,24 @@ pub fn help(turn_time: Duration) -> Text {
   """
     Grow the largest crystal in 24 turns. After each move, 3 particles enter at the
     rim and wander until they touch the side of a crystal, which then gains a cell.
-    Long branches catch the most, and starve short ones. The map shows who is likely
-    to catch the next particle, and at which tips.
+    Long branches starve short ones. The map shows each crystal's chance and tips.
 
       rooms            list the rooms that are waiting for players
       join ROOM NAME   enter a room, or open a new one
+      bot easy         add a computer player to your room; bot hard is stronger
+      dismiss NAME     remove a computer player
       start            begin a game for the 2 to 4 players in your room
-      look             show the map again
-      look 3           show the chances if particles entered only at inlet 3
-      leave            give up your place, and any game that you're in
-      quit             disconnect
+      look             show the map again; look 3 has the chances from inlet 3 alone
+      leave            give up your place and any game; quit disconnects you too
 
     On your turn, make one move:
       grow f10         add a cell beside your crystal, in column f and row 10
       baffle c4 c6     set 1 to 3 spots of glass, in a row or a column
       inlet 3          send this turn's particles in at inlet 3, and not at random
 
-    A crystal that covers an inlet closes it. Glass may never cut an inlet off from
-    every crystal.
+    Type hint first for the 3 moves that are worth most. A move's worth is 3 times
+    your chance of catching the next particle after it, plus 1 for a grow.
+    Covering an inlet closes it. Glass may never cut one off from every crystal.
 
     A turn has {time} on its clock. Run out of time, and the particles enter
     without your move. Do that on two of your turns in a row, and you leave.
