@@ -185,7 +185,10 @@ pub fn Game.play(edit self, seat: Seat, move: Move, now: MonotonicTime, edit rng
 
   claim if succeeds { is_release(result.dish, result.entry, result.catches, @dish) }
 
-  // So it shows no chance for just the crystals that those particles can't reach.
+  // **It's the very forecast that a preview of the move had.**
+  claim if succeeds { identical(result.prospects, preview(old @dish, seat, move)) }
+
+  // It shows no chance for just the crystals that those particles can't reach.
   claim if succeeds {
     result.prospects.size == @players.size and every other in 0..result.prospects.size {
       (result.prospects[other] is none) == not can_reach(result.dish, result.entry, other)
@@ -266,6 +269,8 @@ fn Game.finish_turn(
 
 // The forecast that a turn would have if this were its move.
 pub fn preview(board: Dish, seat: Seat, move: Move) -> List<Prospect?> {
+  proved require is_legal(board, seat, move)
+
   var next = copy board
   entry = make_move(edit next, seat, move) catch _ { panic("only a legal move is previewed") }
   forecast(next, entry)

@@ -110,6 +110,9 @@ pub fn Lobby.run(edit self, edit tx: Tx, id: ClientId, command: Command, advice:
     command == :play(made) and (old self).is_seated(id, running, seat)
   }
 
+  // **Asking for a hint changes no room, game or clock.**
+  claim if command is :hint { identical(self, Lobby { ..old self, clients: @clients }) }
+
   match command {
     :help => @tell(edit tx, id, protocol.help(@turn_time))
     :rooms => @tell(edit tx, id, @list_rooms())
@@ -232,6 +235,9 @@ fn Lobby.look(self, id: ClientId, entry: Entry) -> Text {
 }
 
 fn Lobby.hint(self, id: ClientId, advice: Advice?) -> Text {
+  // **A hint is for the asker's own seat, on their turn, in the dish as it stands.**
+  claim before narration.hint(given) { @is_to_move_in(id, given.position) }
+
   room = @rooms.at(@room_of(id))
   running = room.game else fail Refusal.no_game
   seat = seat_of(running, room.members[room.position_of(id)])
@@ -243,6 +249,14 @@ fn Lobby.hint(self, id: ClientId, advice: Advice?) -> Text {
   }
 
   fail NeedsAdvice { position }
+}
+
+spec fn Lobby.is_to_move_in(self, id: ClientId, position: Position) -> Bool {
+  name = @clients.get(id)?.room else return false
+  running = @rooms.get(name)?.game else return false
+  @is_seated(id, running, position.seat)
+    and position.seat == running.turn % running.players.size
+    and position.dish == running.dish
 }
 
 spec fn Lobby.is_seated(self, id: ClientId, running: Game, seat: Seat) -> Bool {
@@ -361,6 +375,22 @@ pub fn Lobby.bot_turn(self, room_name: Name) -> BotTurn? {
 
 // Makes the move that was chosen for this turn, unless its game has gone in the meantime.
 pub fn Lobby.play_bot(edit self, edit tx: Tx, room_name: Name, turn: BotTurn, move: Move) {
+  // **It makes one move at most, and only as a computer player, in the dish that it chose for.**
+  claim Game.play.calls.size <= 1
+  claim before Game.play(running, seat, made, now, _) {
+    running.players[seat].level == turn.level
+      and turn.position == Position { dish: running.dish, seat }
+      and made == move
+      and now == old @now
+  }
+
+  claim before narration.turn(_, told_seat, told_move, told) {
+    last Game.play(_, seat, made, _, _) returned report
+      and seat == told_seat
+      and made == told_move
+      and identical(report, told)
+  }
+
   if @bot_turn(room_name) != turn { return }
   edit running = @rooms.at_to_edit(room_name).game else panic("the turn is in a game")
   seat = turn.position.seat

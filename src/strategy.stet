@@ -3,7 +3,7 @@
 import random { Rng }
 import ./dish { Dish, Seat }
 import ./forecast { Odds, odds_of }
-import ./game { Level, Move }
+import ./game { Level, Move, is_legal }
 import ./grid { spot_count }
 import ./particles
 
@@ -18,11 +18,27 @@ pub data Rating { move: Move, odds: Odds? }
 
 // The moves that are worth most in a position, best first.
 pub type Advice { pub readonly position: Position, pub readonly best: List<Rating> }
+  // **An advised move is legal, and has the odds that its turn would.**
+  claim every rating in @best { is_rated_truly(@position, rating) }
+
+spec fn is_rated_truly(position: Position, rating: Rating) -> Bool {
+  is_candidate(position, rating.move)
+    and identical(
+      rating.odds,
+      odds_of(game.preview(position.dish, position.seat, rating.move), position.seat),
+    )
+}
+
+spec fn is_candidate(position: Position, move: Move) -> Bool {
+  move is not :baffle(_, _) and is_legal(position.dish, position.seat, move)
+}
 
 // ## The moves to choose from
 
 // From the top, and then from the left.
 fn growing_moves(position: Position) -> List<Move> {
+  claim every move in result { is_candidate(position, move) }
+
   var moves = List<Move>()
   for spot in 0..spot_count {
     if position.dish.cells[spot] is :empty
@@ -36,6 +52,8 @@ fn growing_moves(position: Position) -> List<Move> {
 
 // From the lowest inlet.
 fn inlet_moves(position: Position) -> List<Move> {
+  claim every move in result { is_candidate(position, move) }
+
   particles.open_inlets(position.dish, :any_inlet).map(inlet => Move.inlet(inlet))
 }
 
@@ -47,12 +65,17 @@ pub fn Rating.worth(self) -> F64 {
 }
 
 fn rate(position: Position, move: Move) -> Rating {
+  proved require is_candidate(position, move)
+  claim is_rated_truly(position, result)
+
   Rating { move, odds: odds_of(game.preview(position.dish, position.seat, move), position.seat) }
 }
 
 // This makes a forecast for every move, which takes milliseconds. So the server calls it on a
 // helper thread, and never in a change to the lobby.
 pub fn advise(position: Position) -> Advice {
+  claim identical(result.position, position)
+
   ratings = (growing_moves(position) + inlet_moves(position)).map(move => rate(position, move))
   Advice { position, best: pick_best(ratings) }
 }
@@ -60,6 +83,10 @@ pub fn advise(position: Position) -> Advice {
 // Of those that tie for a place, the earliest gets it. A sort wouldn't do, since two moves can each
 // tie with a third and not with each other.
 fn pick_best(take rest: List<Rating>) -> List<Rating> {
+  claim every picked in result {
+    any rating in old rest { identical(picked, rating) }
+  }
+
   var best = List<Rating>()
   while best.size < moves_advised and rest.max_by(rating => rating.worth())?.worth() is some(most) {
     at = rest.find_where(rating => most - rating.worth() <= tie_margin)
@@ -74,6 +101,9 @@ fn pick_best(take rest: List<Rating>) -> List<Rating> {
 
 // There's always a move to make, since a game ends when its last inlet is covered.
 pub fn choose(level: Level, position: Position, edit rng: Rng) -> Move {
+  // **A computer player's move is legal, and is never a baffle.**
+  claim is_candidate(position, result)
+
   match level {
     :easy => rng.choice(growing_moves(position))
       else rng.choice(inlet_moves(position))
