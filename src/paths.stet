@@ -34,12 +34,12 @@ pub fn reach(passable: [Bool], from: Spot) -> List<Bool> {
       if reached[each] { leads(passable, from, each) }
     }
 
+    // The marked spots can be left only by way of one that's pending.
     invariant every each: Spot { pending.has(each) or has_spread(passable, reached, each) }
 
     if not passable[spot] { continue }
     around = grid.neighbors(spot)
     for i, next in around {
-      invariant reached.size == spot_count and reached[from] and reached[spot]
       invariant every each in around[..i] { reached[each] }
       invariant every each: Spot {
         each == spot or pending.has(each) or has_spread(passable, reached, each)
