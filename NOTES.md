@@ -1,7 +1,7 @@
 # Notes
 
 ## Open questions
-None.
+- Should there be a limit on computer players or hints? There's none, since the ticket gives none. Four cores keep up with 400 rooms of hard players that all play without pause, or with 100 people sending `hint` without pause. At 1,000 such rooms, or 500 such people, a computer player can take 2 seconds, which also breaks rule 7 if turns are short enough.
 
 ## What must always hold
 1. Every cell of my crystal is connected to my seed, and nobody can take one from me.

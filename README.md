@@ -20,6 +20,12 @@ A turn lasts 120 seconds at most. `--turn-seconds N` sets that for the whole ser
 | `grow f10` | `inlet 2` |
 | `baffle r8 r10` | `look 3` |
 
+To play alone, type:
+
+    join lab ann
+    bot hard
+    start
+
 ## Play it
 A game has 24 turns. On yours, you make one move:
 
@@ -63,6 +69,23 @@ If your time runs out, the turn goes on without your move: the chances are print
 
 If you run out of time on two of your own turns in a row, it's as if you had typed `leave`. That turn has no release, and you stay connected. No clock runs during a shutdown.
 
+### Computer players
+Between games, anyone in a room can add one with `bot easy` or `bot hard`, and remove one by its name, as in `dismiss hard1`. It takes one of the four places, can win, and stays for later games. It moves within a second, never runs out of time and never sets a baffle. When the last person goes, so do the room and its game.
+
+- **Easy** grows at a random legal spot. With nowhere to grow, it chooses a random open inlet.
+- **Hard** makes the `grow` or `inlet` move that's worth most.
+
+A move's **worth** is 3 times your chance of catching the next particle after that move, plus 1 for a `grow`. That's roughly how many cells the turn will gain you. Moves within a millionth of the best are tied. Then a `grow` comes before an `inlet`, the spot nearest the top and then the left comes first, and so does the lowest inlet.
+
+### Hints
+On your turn, in any game, `hint` shows the three moves that are worth most to you. The first is what hard would play.
+
+    grow h10: 54% chance, worth 2.62
+    grow g9: 53% chance, worth 2.60
+    grow g11: 53% chance, worth 2.60
+
+Only you read it. It doesn't use your turn or stop your clock, and you may ask again.
+
 ## What's proved
 **The dish**
 - Every crystal cell is connected to its owner's seed, by cells of the same crystal. No turn removes a cell or changes its owner.
@@ -88,10 +111,16 @@ If you run out of time on two of your own turns in a row, it's as if you had typ
 
 **The clock**
 - A game's first turn has the full time, and so does each that follows a move, a miss or the mover's leaving. A refused move, or another player's leaving, doesn't change the deadline.
-- No turn is missed before its deadline, and no move is accepted from then on.
+- No turn is missed before its deadline, and no person's move is accepted from then on. A computer player never misses a turn.
 - A missed turn counts as one turn, and leaves its player in the game. Its forecast and its release start from the dish as it stood, use any open inlet, and keep all the rules above.
 - The clock puts a player out only when their deadline has come and they missed their turn before too. They never get a second missed turn in a row in place of that.
 - All of this goes by the time that the lobby is given. That it's given the right time, and that an overdue turn is then ended, are only tested.
+
+**Computer players and hints**
+- Every room, and so every game, has a person among its members. That a person who disconnects stops being a member is only tested.
+- A move that a computer player chooses is legal, and isn't a baffle. The lobby makes such a move only on the turn of a computer player of that level, in the seat and the dish that it's told the move was chosen for. That each turn does get its move is only tested.
+- A hinted move is legal, and has the very chance that its turn's forecast gives the mover. A hint is given only on the asker's turn, for their seat and the dish as it stands. Printing it, and that it has the best three moves, are only tested.
+- Asking for a hint changes no room, game or deadline.
 
 **A connection**
 - While a connection waits for input, even partway through a line, it uses only the kind of wait that news can interrupt. That the news then arrives is only tested.
@@ -107,6 +136,8 @@ If you run out of time on two of your own turns in a row, it's as if you had typ
 - Reading commands, and printing. Random maps are read back and compared with their dish and forecast.
 - That a turn ends within a second of its deadline whatever players do, that it ends just once when a move, a leaving and the clock come together, and that a shutdown stops the clocks.
 - Rooms, the seats in a room's later games, the seconds that a player is told, what follows a second miss, and who hears what. Random play is compared with a plain model of those.
+- Worth, ties and hard's choice, which are compared with a plain model, and that easy's choices are equally likely. Neither is handed more than the dish and its seat, and a release is drawn only after the move is chosen.
+- Seating and dismissing computer players, and that none moves in a shutdown. A script times their moves on the built server, in 20 rooms and beside a flood of hints.
 - That no command needs more than a connection's share of memory, among 20,000 rooms.
 - Disconnections, the idle limit, shutdowns, stalled clients and players who act at once. A script plays 50 games at a time on the built server, beside a client that has stopped reading, and lets the real clock end 50 more.
 
@@ -117,5 +148,6 @@ If you run out of time on two of your own turns in a row, it's as if you had typ
 | dish | Crystals, glass and inlets, with the rules that always hold |
 | particles, forecast, banded | The random walk, its odds, and the solver for those |
 | game | Turns and the result |
+| strategy | What moves are worth, and which a computer player makes |
 | picture, narration, protocol | What players read and type |
-| lobby, talk, timekeeper, main | Rooms, connections, the task that keeps time, and startup |
+| lobby, talk, timekeeper, bots, main | Rooms, connections, the tasks that keep time and move computer players, and startup |
