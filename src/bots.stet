@@ -8,19 +8,24 @@ import ./protocol { Name }
 import ./strategy
 import ./timekeeper
 
-const tick = 50ms
+const pause = 50ms  // before each round of moves, since finding them takes a look at every room
 const max_thinking = 64  // at one time. The others wait for these.
 
 pub fn run() {
-  while tasks.sleep(tick) is :woke and not listener.is_draining() {
-    rooms = shared_state.read(Shared, state => state.rooms_awaiting_bots())
+  while lobby.bot_awaited.wait_until(() => not waiting_rooms().is_empty()) {
+    if tasks.sleep(pause) is not :woke or listener.is_draining() { return }
+    rooms = waiting_rooms()
     tasks.each_index(rooms.size, max_tasks: max_thinking, i => {
-      // A panic here would otherwise end every game. The turn is tried again at the next tick.
+      // A panic here would otherwise end every game. The turn is tried again in the next round.
       tasks.isolated(() => take_turn(rooms[i])) catch stop {
         Log.line("a computer player was interrupted: {stop}")
       }
     })
   }
+}
+
+fn waiting_rooms() -> List<Name> {
+  shared_state.read(Shared, state => state.rooms_awaiting_bots())
 }
 
 fn take_turn(room: Name) {

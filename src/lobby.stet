@@ -14,6 +14,7 @@ const max_rooms_listed = 50
 const max_outbox_size = 128 << 10  // A client that falls further behind is disconnected.
 
 pub const output_added = tasks.Notify.new()
+pub const bot_awaited = tasks.Notify.new()
 
 pub shared port Shared = SharedState<Lobby>
 
@@ -308,6 +309,7 @@ fn Lobby.show_position(edit self, edit tx: Tx, room_name: Name) {
     @tell(edit tx, id, position + prompt)
   }
 
+  if running.level_to_move() is not none { tx.wake_all(bot_awaited) }
   if running.ending() is not none { @rooms.at_to_edit(room_name).game = none }
 }
 
