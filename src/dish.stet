@@ -33,8 +33,8 @@ pub type Dish {
   // **Every crystal cell is connected to its owner's seed,** by cells of the same crystal.
   claim every spot: Spot { is_rooted(@cells, @seeds, spot) }
 
-  // **No inlet is cut off from every crystal.**
-  claim every inlet: Inlet { feeds_a_crystal(@cells, inlet) }
+  // **No open inlet is cut off from every crystal.**
+  claim cuts_off_no_inlet(@cells, @cells)
 
 pub spec fn is_rooted(cells: [Cell], seeds: [Spot], spot: Spot) -> Bool {
   cells.size == spot_count
@@ -47,7 +47,13 @@ pub spec fn crystal_of(cells: [Cell], owner: Seat) -> [Bool] {
   cells.map(cell => cell == :crystal(owner))
 }
 
-// An inlet that a crystal has covered counts, by a path of one spot.
+// Each inlet that was open before leads to a crystal after, which it can't if it's under glass.
+pub spec fn cuts_off_no_inlet(before: [Cell], after: [Cell]) -> Bool {
+  before.size == spot_count and every inlet: Inlet {
+    if before[spot_of(inlet)] is :empty { feeds_a_crystal(after, inlet) }
+  }
+}
+
 pub spec fn feeds_a_crystal(cells: [Cell], inlet: Inlet) -> Bool {
   cells.size == spot_count and any spot: Spot {
     cells[spot] is :crystal(_) and leads(unblocked(cells), spot_of(inlet), spot)
@@ -98,7 +104,7 @@ pub fn Dish.new(players: PlayerCount) -> Dish {
     if cells[spot] is :crystal(owner) { paths.leads_to_itself(crystal_of(cells, owner), spot) }
   }
 
-  if not feeds_every_inlet(cells) { panic("a dish without glass is all one pool") }
+  if not feeds_open_inlets(cells, cells) { panic("a dish without glass is all one pool") }
   Dish { cells, seeds }
 }
 
@@ -163,7 +169,7 @@ pub fn Dish.set_baffle(edit self, pane: [Spot]) fails Refusal {
   // **A baffle on empty spots is refused exactly when it would cut an inlet off.**
   spec proposed = with_glass(old @cells, pane)
   spec has_room = every spot in pane { old @cells[spot] is :empty }
-  claim succeeds == (has_room and every inlet: Inlet { feeds_a_crystal(proposed, inlet) })
+  claim succeeds == (has_room and cuts_off_no_inlet(old @cells, proposed))
   claim @cells == if succeeds { proposed } else { old @cells }
   claim @seeds == old @seeds
 
@@ -171,19 +177,40 @@ pub fn Dish.set_baffle(edit self, pane: [Spot]) fails Refusal {
 
   cells = List.filled_by(spot_count, spot => if pane.has(spot) { Cell.glass } else { @cells[spot] })
   prove cells == proposed
-  if not feeds_every_inlet(cells) { fail Refusal.cuts_off_inlet }
+  if not feeds_open_inlets(@cells, cells) { fail Refusal.cuts_off_inlet }
 
   proof crystals_stay_rooted(@cells, cells, @seeds)
   @cells = cells
 }
 
-fn feeds_every_inlet(cells: [Cell]) -> Bool {
-  require cells.size == spot_count
-  claim result == every inlet: Inlet { feeds_a_crystal(cells, inlet) }
+// These cells, with glass in place of the crystals of these owners.
+pub spec fn glassed(cells: [Cell], owners: [Seat]) -> [Cell] {
+  cells.map(cell => if cell is :crystal(owner) and owners.has(owner) { Cell.glass } else { cell })
+}
 
-  passable = cells.map(cell => cell is not :glass | :outside)
+// Turns a whole crystal to glass, unless an open inlet leads to no other. That inlet's particles
+// would wander forever.
+pub fn Dish.turn_to_glass(edit self, owner: Seat) -> Bool {
+  spec proposed = glassed(old @cells, [owner])
+  claim result == cuts_off_no_inlet(old @cells, proposed)
+  claim @cells == if result { proposed } else { old @cells }
+  claim @seeds == old @seeds
+
+  cells = @cells.map(cell => if cell == :crystal(owner) { Cell.glass } else { cell })
+  if not feeds_open_inlets(@cells, cells) { return false }
+
+  @cells = cells
+  true
+}
+
+fn feeds_open_inlets(before: [Cell], after: [Cell]) -> Bool {
+  require before.size == spot_count, after.size == spot_count
+  claim result == cuts_off_no_inlet(before, after)
+
+  passable = after.map(cell => cell is not :glass | :outside)
   for inlet in 1..inlet_count + 1 {
-    if not reaches_crystal(cells, paths.reach(passable, spot_of(inlet))) { return false }
+    if before[spot_of(inlet)] is not :empty { continue }
+    if not reaches_crystal(after, paths.reach(passable, spot_of(inlet))) { return false }
   }
 
   true

@@ -65,3 +65,37 @@ test "an inlet that a crystal covers isn't cut off" {
   grow_along(edit dish, 1, "m9 m8 m7 m6 m5 m4 m3 m2 m1")
   dish.set_baffle(spots("l1"))
 }
+
+test "a crystal turns to glass whole, and nothing else changes" {
+  var dish = Dish.new(3)
+  grow_along(edit dish, 0, "j6 k6 j8")
+  grow_along(edit dish, 1, "m11 m10 m9 m8 l8 k8")
+  var expected = copy dish.cells
+  for at in spots("j7 j6 k6 j8") { expected[at] = :glass }
+
+  expect dish.turn_to_glass(0) and dish.cells == expected
+  expect dish.grow(1, spot("j8")) fails :occupied
+  expect dish.set_baffle(spots("j7")) fails :occupied
+  expect dish.grow(0, spot("i7")) fails :not_by_crystal
+}
+
+test "an inlet that a crystal covered stays closed under its glass, and bars no baffle" {
+  var dish = Dish.new(3)
+  grow_along(edit dish, 1, "m11 m10 m9 m8 m7 m6 m5 m4 m3 m2 m1")
+  expect dish.turn_to_glass(1) and dish.cells[spot("m1")] is :glass
+
+  dish.set_baffle(spots("c4"))
+  expect dish.set_baffle(spots("g1")) fails :cuts_off_inlet
+  expect dish.turn_to_glass(0)
+}
+
+test "a crystal doesn't turn to glass while an open inlet leads to no other" {
+  var dish = Dish.new(3)
+  grow_along(edit dish, 1, "m11 m10 m9 m8 m7 m6 m5 m4 m3 m2")
+  if each(true, false) { dish.set_baffle(spots("l1")) } else { grow_along(edit dish, 1, "l2 l1") }
+  before = copy dish
+  expect not dish.turn_to_glass(1) and dish == before
+
+  grow_along(edit dish, 1, "m1")
+  expect dish.turn_to_glass(1)
+}

@@ -1,6 +1,6 @@
 // One game: whose turn it is, what a turn does, and who wins.
 import random { Rng }
-import ./dish { Cell, Dish, Inlet, Seat, feeds_a_crystal, max_players, spot_of }
+import ./dish { Cell, Dish, Inlet, Seat, cuts_off_no_inlet, max_players, spot_of }
 import ./forecast { Prospect, forecast }
 import ./grid { Spot, side, spot_count }
 import ./particles { Catch, Entry, can_reach, is_release }
@@ -81,7 +81,7 @@ pub spec fn is_legal(board: Dish, seat: Seat, move: Move) -> Bool {
       and every spot: Spot {
         if is_between(spot, from, to) { board.cells[spot] is :empty }
       }
-      and every inlet: Inlet { feeds_a_crystal(cells_after(board, seat, move), inlet) }
+      and cuts_off_no_inlet(board.cells, cells_after(board, seat, move))
     :inlet(inlet) => board.cells[spot_of(inlet)] is :empty
   }
 }
