@@ -112,6 +112,9 @@ pub fn Dish.new(players: PlayerCount) -> Dish {
 
 pub fn Dish.size_of(self, owner: Seat) -> Size { @cells.count(cell => cell == :crystal(owner)) }
 
+// It has none once it has turned to glass.
+pub fn Dish.has_crystal(self, owner: Seat) -> Bool { @cells.has(:crystal(owner)) }
+
 pub fn Dish.owner_of(self, spot: Spot) -> Seat {
   :crystal(owner) = @cells[spot] else panic("only a crystal cell has an owner")
   owner
@@ -188,12 +191,16 @@ pub spec fn glassed(cells: [Cell], owners: [Seat]) -> [Cell] {
   cells.map(cell => if cell is :crystal(owner) and owners.has(owner) { Cell.glass } else { cell })
 }
 
+// Some open inlet would be cut off if this crystal were glass.
+pub spec fn Dish.needs(self, owner: Seat) -> Bool {
+  not cuts_off_no_inlet(@cells, glassed(@cells, [owner]))
+}
+
 // Turns a whole crystal to glass, unless an open inlet leads to no other. That inlet's particles
 // would wander forever.
 pub fn Dish.turn_to_glass(edit self, owner: Seat) -> Bool {
-  spec proposed = glassed(old @cells, [owner])
-  claim result == cuts_off_no_inlet(old @cells, proposed)
-  claim @cells == if result { proposed } else { old @cells }
+  claim result == not (old self).needs(owner)
+  claim @cells == if result { glassed(old @cells, [owner]) } else { old @cells }
   claim @seeds == old @seeds
 
   cells = @cells.map(cell => if cell == :crystal(owner) { Cell.glass } else { cell })

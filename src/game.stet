@@ -1,9 +1,9 @@
 // One game: whose turn it is, what a turn does, and who wins.
 import random { Rng }
-import ./dish { Cell, Dish, Inlet, Seat, cuts_off_no_inlet, max_players, spot_of }
+import ./dish { Cell, Dish, Inlet, Seat, cuts_off_no_inlet, glassed, max_players, spot_of }
 import ./forecast { Prospect, forecast }
 import ./grid { Spot, side, spot_count }
-import ./particles { Catch, Entry, can_reach, is_release }
+import ./particles { Catch, Entry, can_reach, is_release, with_catches }
 
 pub const turn_count = 24  // Two, three or four players all get an equal share of these.
 pub const max_baffle_length = 3
@@ -29,7 +29,13 @@ pub type Game {
 } where 2 <= players.size <= max_players and players.size == dish.seeds.size
 
 // What happened in a turn. `dish` and `prospects` are from after the move and before the release.
-pub data Report { dish: Dish, entry: Entry, prospects: List<Prospect?>, catches: List<Catch> }
+pub data Report {
+  dish: Dish,
+  entry: Entry,
+  prospects: List<Prospect?>,
+  catches: List<Catch>,
+  turned_to_glass: List<Seat> = [],  // whose crystals did, after the release
+}
 
 pub type Ending = out_of_turns | inlets_covered | others_left
 
@@ -110,6 +116,35 @@ pub spec fn Game.has_begun_turn(self, before: Game, now: MonotonicTime) -> Bool 
   @turn_time == before.turn_time and @deadline == now + @turn_time
 }
 
+// The dish has these cells, except that the crystals in `turned` are glass. Each of those was a
+// leaver's, and any leaver's that's still there is one that an open inlet can't do without.
+pub spec fn Game.has_glassed(self, cells: [Cell], turned: [Seat]) -> Bool {
+  @dish.cells == glassed(cells, turned)
+    and every seat in turned {
+      seat < @players.size and @players[seat].has_left and cells.has(:crystal(seat))
+    }
+    and every seat in 0..@players.size {
+      if @players[seat].has_left and @dish.has_crystal(seat) { @dish.needs(seat) }
+    }
+}
+
+// No glass is gone, and no cell is, unless it was a leaver's and has turned to glass.
+pub spec fn Game.keeps_all_but_leavers(self, earlier: Dish) -> Bool {
+  @dish.seeds == earlier.seeds and every spot: Spot {
+    earlier.cells[spot] is :empty
+      or @dish.cells[spot] == earlier.cells[spot]
+      or (earlier.cells[spot] is :crystal(owner)
+        and @players.get(owner)?.has_left == true
+        and @dish.cells[spot] is :glass)
+  }
+}
+
+// This crystal caught nothing in the turn's release, and kept its size unless it turned to glass.
+pub spec fn Game.has_gained_nothing(self, seat: Seat, report: Report) -> Bool {
+  every caught in report.catches { caught.owner != seat }
+    and (report.turned_to_glass.has(seat) or @dish.size_of(seat) == report.dish.size_of(seat))
+}
+
 pub fn Game.ending(self) -> Ending? {
   claim (result is not none) == @is_over()
 
@@ -183,7 +218,12 @@ pub fn Game.play(edit self, seat: Seat, move: Move, now: MonotonicTime, edit rng
     board.cells == cells_after(old @dish, seat, move) and entry == entry_after(move)
   }
 
-  claim if succeeds { is_release(result.dish, result.entry, result.catches, @dish) }
+  claim if succeeds { is_release(result.dish, result.entry, result.catches) }
+
+  // **Then leavers' crystals turn to glass,** and nothing else changes.
+  claim if succeeds {
+    @has_glassed(with_catches(result.dish.cells, result.catches), result.turned_to_glass)
+  }
 
   // **It's the very forecast that a preview of the move had.**
   claim if succeeds { identical(result.prospects, preview(old @dish, seat, move)) }
@@ -195,13 +235,13 @@ pub fn Game.play(edit self, seat: Seat, move: Move, now: MonotonicTime, edit rng
     }
   }
 
-  // Nobody ever loses a cell.
-  claim @dish.keeps_all_of(old @dish)
+  // **Nobody who stays ever loses a cell.**
+  claim @keeps_all_but_leavers(old @dish)
 
   // A crystal that's reported to have no chance doesn't grow in the release that follows.
   claim if succeeds {
     every other in 0..result.prospects.size {
-      if result.prospects[other] is none { @dish.size_of(other) == result.dish.size_of(other) }
+      if result.prospects[other] is none { @has_gained_nothing(other, result) }
     }
   }
 
@@ -232,8 +272,9 @@ pub fn Game.miss_turn(edit self, seat: Seat, now: MonotonicTime, edit rng: Rng) 
     identical(board, old @dish) and entry == :any_inlet
   }
 
-  claim is_release(result.dish, result.entry, result.catches, @dish)
-  claim @dish.keeps_all_of(old @dish)
+  claim is_release(result.dish, result.entry, result.catches)
+  claim @has_glassed(with_catches(result.dish.cells, result.catches), result.turned_to_glass)
+  claim @keeps_all_but_leavers(old @dish)
 
   // It shows no chance for just the crystals that particles can't reach, and those don't grow.
   claim result.prospects.size == @players.size and every other in 0..result.prospects.size {
@@ -241,7 +282,7 @@ pub fn Game.miss_turn(edit self, seat: Seat, now: MonotonicTime, edit rng: Rng) 
   }
 
   claim every other in 0..result.prospects.size {
-    if result.prospects[other] is none { @dish.size_of(other) == result.dish.size_of(other) }
+    if result.prospects[other] is none { @has_gained_nothing(other, result) }
   }
 
   @players[seat].missed_last_turn = true
@@ -264,7 +305,7 @@ fn Game.finish_turn(
   @turn += 1
   @deadline = now + @turn_time
   @skip_those_who_left()
-  Report { dish: before, entry, prospects, catches }
+  Report { dish: before, entry, prospects, catches, turned_to_glass: @turn_leavers_to_glass() }
 }
 
 // The forecast that a turn would have if this were its move.
@@ -317,9 +358,18 @@ fn pane_between(from: Spot, to: Spot) -> List<Spot>? {
   List.filled_by(length, i => min(from, to) + i * stride)
 }
 
-// The player's crystal stays in the dish and goes on catching particles, but it can't win.
-pub fn Game.leave(edit self, seat: Seat, now: MonotonicTime) {
-  claim identical(@dish, old @dish)
+// Returns the seats whose crystals have turned to glass.
+pub fn Game.leave(edit self, seat: Seat, now: MonotonicTime) -> List<Seat> {
+  // **Leavers' crystals turn to glass if a new turn begins.** Otherwise the dish is as it was, so
+  // the mover's chances and hints stay true.
+  claim if (old self).to_move() == seat and not @is_over() {
+    @has_glassed(old @dish.cells, result)
+  } else {
+    identical(@dish, old @dish) and result.is_empty()
+  }
+
+  // **Nobody who stays loses a cell.**
+  claim @keeps_all_but_leavers(old @dish)
   claim @players
     == (old @players).with_item_at(seat, Player { ..(old @players)[seat], has_left: true })
 
@@ -332,9 +382,26 @@ pub fn Game.leave(edit self, seat: Seat, now: MonotonicTime) {
     @deadline == old @deadline and @turn_time == old @turn_time
   }
 
-  if @to_move() == seat { @deadline = now + @turn_time }
+  was_to_move = @to_move() == seat
+  if was_to_move { @deadline = now + @turn_time }
   @players[seat].has_left = true
   @skip_those_who_left()
+  if was_to_move and @ending() is none { @turn_leavers_to_glass() } else { [] }
+}
+
+// Call this only between turns. A crystal that an open inlet needs is tried again the next time.
+fn Game.turn_leavers_to_glass(edit self) -> List<Seat> {
+  claim identical(self, Game { ..old self, dish: @dish })
+  claim @has_glassed(old @dish.cells, result)
+
+  var turned = List<Seat>()
+  for seat in 0..@players.size {
+    if @players[seat].has_left and @dish.has_crystal(seat) and @dish.turn_to_glass(seat) {
+      turned.push(seat)
+    }
+  }
+
+  turned
 }
 
 // A skipped turn has no release.

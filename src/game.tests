@@ -64,13 +64,13 @@ test "a baffle is short and straight, and its ends come in either order" {
 test "the turns of a player who left are skipped, and the last one left wins" {
   var game = new_game(names[..3]), rng = random.new(1)
   grow_along(edit game.dish, 0, "j6 j5 j4 j3 i3 h3 g3 f3")
-  game.leave(0, outset)
+  _ = game.leave(0, outset)
   for seat in [1, 2, 1] {
     expect game.to_move() == seat
     game.choose_an_inlet(edit rng)
   }
 
-  game.leave(1, outset)
+  _ = game.leave(1, outset)
   expect game.ending() == :others_left and game.leaders() == [2]
   expect game.play(2, :inlet(5), outset, edit rng) fails Refusal.not_your_turn
 }

@@ -203,9 +203,13 @@ fn Lobby.leave(edit self, edit tx: Tx, id: ClientId) {
 
   edit room = @rooms.at_to_edit(room_name)
   member = room.members.remove(room.position_of(id))
-  if edit room.game is some(running) { running.leave(seat_of(running, member), @now) }
+  var news = "{member.name} leaves.\n"
+  if edit room.game is some(running) {
+    turned = running.leave(seat_of(running, member), @now)
+    news.add(narration.turning_to_glass(running, turned))
+  }
 
-  @tell_room(edit tx, room_name, "{member.name} leaves.\n")
+  @tell_room(edit tx, room_name, news)
   @show_position(edit tx, room_name)
 }
 

@@ -2,6 +2,7 @@
 // race can be repeated.
 import tasks
 import server/scenarios { checkpoint, close, send_sigterm, wait, write_bytes, write_bytes_until }
+import ./grid
 
 fn with_server(scenario: fn()) {
   scenarios.run(main, settings: ["--listen", "127.0.0.1:8090"], scenario)
@@ -252,7 +253,7 @@ test "a game goes on without a player who disconnects, until one is left" with s
     begin_game("lab", ["ann", "bob", "cy"])
     close("ann")
     news = receive("bob")
-    expect news.starts_with("ann leaves.\n") and news.contains("a: ann (left), 1 cell")
+    expect news.starts_with("ann leaves.\n") and news.contains("a: ann (left), 0 cells")
     expect turn_line(news).starts_with("Your turn, bob (b):")
 
     close("bob")
@@ -530,6 +531,135 @@ test "a turn ends once, when a move, a leaving and the clock all come together" 
   })
 }
 
+// ## Leavers' crystals
+
+const glass_news = "ann's crystal turns to glass.\n"
+
+fn last_map(text: Str) -> List<Text> {
+  map = text.split_text("   a b c d e f").list().last() else panic("there's no map")
+  map.lines()[1..20].map(row => row.pad_end(43))
+}
+
+// The spots that have this mark in the last map in this text, in reading order.
+fn marked(mark: u8, text: Str) -> List<Text> {
+  map = last_map(text)
+  List
+    .filled_by(grid.spot_count, spot => spot)
+    .filter(spot => map[spot / 19][3 + spot % 19 * 2].lower_ascii() == mark)
+    .map(spot => grid.name(spot))
+}
+
+// The three lines beside the last map in this text that are about this seat.
+fn panel(seat: Int, text: Str) -> List<Text> {
+  last_map(text)[4 * seat..4 * seat + 3].map(row => "{row[43..].trim()}")
+}
+
+test "a leaver's crystal turns to glass, and the others share its chance" with scenarios {
+  with_server(() => {
+    begin_game("lab", ["ann", "bob", "cy"])
+    expect send("ann", "leave\n") == "You leave lab.\n"
+    for player in ["bob", "cy"] {
+      news = receive(player)
+      expect news.starts_with("ann leaves.\n{glass_news}\nTurn 2 of 24.")
+      expect marked('#', news) == ["j7"]
+      expect panel(0, news) == ["a: ann (left), 0 cells", "no chance", ""]
+      expect panel(1, news) == ["b: bob, 1 cell", "50% chance", "tips m12 50%"]
+      expect panel(2, news) == ["c: cy, 1 cell", "50% chance", "tips g12 50%"]
+      expect last_map(send(player, "look\n")) == last_map(news)
+    }
+
+    expect send("bob", "grow j7\nbaffle j7\n") == "Refused: That spot isn't empty.\n".repeat(2)
+  })
+}
+
+test "in a game of four, two crystals can turn to glass" with scenarios {
+  with_server(() => {
+    begin_game("lab", ["ann", "bob", "cy", "di"])
+    _ = send("ann", "quit\n")
+    first = receive("di")
+    expect first.starts_with("ann leaves.\n{glass_news}\nTurn 2 of 24.")
+    expect marked('#', first) == ["g7"]
+    expect [1, 2, 3].map(seat => panel(seat, first)[1])
+      == ["36% chance", "28% chance", "36% chance"]
+
+    _ = send("bob", "leave\n")
+    second = receive("di")
+    expect second.starts_with("bob leaves.\nbob's crystal turns to glass.\n\nTurn 3 of 24.")
+    expect marked('#', second) == ["g7", "m7"]
+    expect [2, 3].all(seat => panel(seat, second)[1] == "50% chance")
+  })
+}
+
+test "one who goes on another's turn is glass from the next turn to the end of that game"
+    with scenarios {
+  with_server(() => {
+    begin_game("lab", ["ann", "bob", "cy"])
+    _ = send("ann", "grow j6\n")
+    close("ann")
+    before = receive("cy")
+    _ = send("bob", "inlet 3\n")
+    after = receive("cy")
+
+    caught =
+      after.lines().filter_map(line => line.cut_text(" sticks to ann at ").1?.trim_suffix("."))
+    expect marked('#', after).sorted() == (marked('a', before) + caught.map(at => "{at}")).sorted()
+    expect ["j6", "j7"].all(at => marked('#', after).has(at))
+    for mark in "bc".bytes {
+      expect Set.of(marked(mark, after)).has_all(Set.of(marked(mark, before)))
+    }
+
+    expect before.contains("ann leaves.\n") and (before + after).count(glass_news) == 1
+    expect after.contains(".\n{glass_news}\nTurn 3 of 24.")
+
+    var rest = "", seen = copy after
+    while not seen.contains("Game over: ") {
+      mover = if last_line(seen) == "Waiting for bob." { "bob" } else { "cy" }
+      seen = send(mover, "inlet {open_inlet(seen) else panic("the game should be over")}\n")
+      seen = if mover == "cy" { seen } else { receive("cy") }
+      rest += seen
+    }
+
+    expect not rest.contains("sticks to ann") and not rest.contains(glass_news)
+    expect marked('#', rest) == marked('#', after)
+
+    _ = receive("bob")
+    fresh = send("bob", "start\n")
+    expect "ab#".bytes.map(mark => marked(mark, fresh)) == [["g10"], ["m10"], []]
+  })
+}
+
+test "the crystal of a player who runs out of time twice turns to glass" with scenarios {
+  with_turn_seconds(1, () => {
+    _ = start_clock(["ann", "bob", "cy"])
+    _ = read_until("bob", "You have 1 second.\n")
+    type_in("bob", "inlet 3\n")
+    _ = read_until("cy", "You have 1 second.\n")
+    type_in("cy", "inlet 6\n")
+    before = read_until("bob", "Waiting for ann.\n")
+
+    for player in ["bob", "cy"] {
+      news = read_until(player, "Turn 5 of 24")
+      expect news.contains(
+        "\nann runs out of time again.\nann leaves.\n{glass_news}\nTurn 5 of 24."
+      )
+      expect marked('#', news) == marked('a', before) and marked('a', news).is_empty()
+      expect last_line(news)
+        == if player == "bob" { "You have 1 second." } else { "Waiting for bob." }
+    }
+  })
+}
+
+test "a leaving that ends the game changes nothing in the dish" with scenarios {
+  with_server(() => {
+    begin_game("lab", ["ann", "bob"])
+    _ = send("ann", "leave\n")
+    news = receive("bob")
+    expect news.starts_with("ann leaves.\n\nThe final dish:\n") and not news.contains("turns to")
+    expect marked('a', news) == ["g10"] and panel(0, news)[0] == "a: ann (left), 1 cell"
+    expect last_line(news) == "bob wins with 1 cell. Type start to play again."
+  })
+}
+
 // ## Hints
 
 const opening_hint = """
@@ -555,15 +685,15 @@ test "a hint is for the mover alone, and has the chance that the move then gets"
   })
 }
 
-test "a hint can put an inlet first" with scenarios {
+test "a hint goes by the dish in which a leaver's crystal is glass" with scenarios {
   with_server(() => {
     begin_game("lab", ["ann", "bob", "cy"])
     _ = send("ann", "leave\n")
     _ = receive("bob")
     expect send("bob", "hint\n").lines()[..3] == [
-      "inlet 3: 71% chance, worth 2.14",
-      "grow m11: 36% chance, worth 2.09",
-      "grow m13: 36% chance, worth 2.08",
+      "grow l12: 54% chance, worth 2.62",
+      "grow m11: 54% chance, worth 2.61",
+      "grow m13: 53% chance, worth 2.59",
     ]
   })
 }
@@ -678,7 +808,7 @@ test "hard plays what a hint would put first, when a leaving gives it the turn" 
     type_in("ann", "leave\n")
     news = send_and_await_bots("cy", "")
     expect news.starts_with("ann leaves.\n")
-    expect news.contains("Waiting for hard1.\n\nhard1 chooses inlet 3.\n")
+    expect news.contains("Waiting for hard1.\n\nhard1 adds a cell at l12.\n")
   })
 }
 

@@ -7,8 +7,8 @@ import ./particles { Entry }
 import ./picture
 import ./strategy { Advice }
 
-// The move if there was one, the forecast that was made for its release, and where each particle
-// ended.
+// The move if there was one, the forecast that was made for its release, where each particle ended,
+// and any crystal that then turned to glass.
 pub fn turn(game: Game, seat: Seat, move: Move?, report: Report) -> Text {
   claim before picture.draw(board, _, prospects) {
     identical(board, report.dish) and identical(prospects, report.prospects)
@@ -16,7 +16,8 @@ pub fn turn(game: Game, seat: Seat, move: Move?, report: Report) -> Text {
 
   action = if move is some(made) { describe_move(made) } else { "runs out of time" }
   var text = "\n{game.players[seat].name} {action}.\n"
-  if report.catches.is_empty() { return text + "That covers the last inlet.\n" }
+  glass_news = turning_to_glass(game, report.turned_to_glass)
+  if report.catches.is_empty() { return text + "That covers the last inlet.\n" + glass_news }
 
   text.add("Before the release, the chances from {describe_entry(report.entry)} are:\n")
   text.add(picture.draw(report.dish, game.players, report.prospects))
@@ -28,7 +29,11 @@ pub fn turn(game: Game, seat: Seat, move: Move?, report: Report) -> Text {
     )
   }
 
-  text
+  text + glass_news
+}
+
+pub fn turning_to_glass(game: Game, seats: [Seat]) -> Text {
+  seats.map(seat => "{game.players[seat].name}'s crystal turns to glass.\n").join("")
 }
 
 fn describe_move(move: Move) -> Text {

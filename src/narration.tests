@@ -37,6 +37,14 @@ test "a hint writes no chance, and a certain one, as the map does" {
   expect hint(strategy.advise(Position { dish: board, seat })).lines()[0] == line
 }
 
+test "a hint can put an inlet first" {
+  expect hint(strategy.advise(Position { dish: Dish.new(3), seat: 1 })).lines() == [
+    "inlet 3: 71% chance, worth 2.14",
+    "grow m11: 36% chance, worth 2.09",
+    "grow m13: 36% chance, worth 2.08",
+  ]
+}
+
 test "each hinted move can be typed, and the map then prints its chance" (seed: u64) {
   var rng = random.new(seed), game = new_game(names[..rng.between(2, 3)])
   for _ in 0..rng.below(24) {

@@ -136,14 +136,16 @@ pub spec fn with_catches(cells: [Cell], catches: [Catch]) -> [Cell] {
   }
 }
 
-// These catches are a whole release from this entry, and they're all that changed in the dish.
-pub spec fn is_release(before: Dish, entry: Entry, catches: [Catch], after: Dish) -> Bool {
-  after.cells == with_catches(before.cells, catches)
-    and every caught in catches {
-      lets_in(before, entry, caught.inlet) and can_visit(before, caught.inlet, caught.spot)
-    }
+// These catches are a whole release from this entry.
+pub spec fn is_release(before: Dish, entry: Entry, catches: [Catch]) -> Bool {
+  after = with_catches(before.cells, catches)
+  every caught in catches {
+    lets_in(before, entry, caught.inlet) and can_visit(before, caught.inlet, caught.spot)
+  }
     and catches.size <= 3
-    and (catches.size == 3 or every inlet: Inlet { not lets_in(after, entry, inlet) })
+    and (catches.size == 3 or every inlet: Inlet {
+      if lets_in(before, entry, inlet) { after[spot_of(inlet)] is not :empty }
+    })
 }
 
 // Lets particles in one at a time, so each meets what the earlier ones built. It stops early if
@@ -158,7 +160,7 @@ pub fn release(edit dish: Dish, entry: Entry, edit rng: Rng) -> List<Catch> {
   }
 
   claim dish.keeps_all_of(old dish)
-  claim is_release(old dish, entry, result, dish)
+  claim is_release(old dish, entry, result) and dish.cells == with_catches(old dish.cells, result)
   claim never panics
 
   var catches = List<Catch>()
