@@ -1,6 +1,6 @@
 import ./dish { PlayerCount }
 import ./narration
-import ./samples { grow_along, new_game, outset, spot, spots }
+import ./samples { as_glass, grow_along, has_trap, new_game, outset, spot, spots }
 
 const names: List<Text> = ["ann", "bob", "cy", "di"]
 
@@ -75,6 +75,54 @@ test "the turns of a player who left are skipped, and the last one left wins" {
   expect game.play(2, :inlet(5), outset, edit rng) fails Refusal.not_your_turn
 }
 
+test "one who leaves on another's turn is glass when that ends, however it does" {
+  var game = new_game(names), rng = random.new(1)
+  expect game.leave(3, outset) == [] and game.dish == Dish.new(4)
+
+  (turned, expected): (List<Seat>, List<Seat>) = match each("move", "miss", "leave") {
+    "move" => (game.play(0, :inlet(1), outset, edit rng).turned_to_glass, [3])
+    "miss" => (game.miss_turn(0, outset + 120s, edit rng).turned_to_glass, [3])
+    else => (game.leave(0, outset), [0, 3])
+  }
+
+  expect turned == expected and turned.all(seat => game.dish.size_of(seat) == 0)
+  expect game.play(1, :inlet(2), outset + 120s - 1us, edit rng).turned_to_glass == []
+}
+
+test "a leaving that ends the game turns no crystal to glass, even an earlier leaver's" {
+  var game = new_game(names[..3])
+  expect game.leave(2, outset) == [] and game.leave(each(0, 1), outset) == []
+  expect game.ending() == :others_left and game.dish == Dish.new(3)
+}
+
+test "a crystal is glass in the final dish if its player left during the last turn" {
+  var game = new_game(names[..3]), rng = random.new(1)
+  game.turn = 23
+  _ = game.leave(0, outset)
+  expect game.play(2, :inlet(1), outset, edit rng).turned_to_glass == [0]
+  expect game.ending() == :out_of_turns
+}
+
+test "a leaver's crystal that an inlet needs stays until that inlet is covered" {
+  var game = new_game(names[..3]), rng = random.new(1)
+  grow_along(edit game.dish, 0, "j6 j5 k5 l5 m5 m4 m3 m2 l2 l1")
+  expect game.leave(0, outset) == []
+  expect game.play(1, :inlet(4), outset, edit rng).turned_to_glass == []
+
+  report = game.play(2, :inlet(1), outset, edit rng)
+  expect narration.turn(game, 2, :inlet(1), report)
+    .ends_with("sticks to ann at m1, and covers the inlet.\nann's crystal turns to glass.\n")
+  expect game.play(1, :inlet(1), outset, edit rng) fails Refusal.inlet_covered
+  expect game.play(1, :baffle(spot("c4"), spot("c4")), outset, edit rng) succeeds
+}
+
+test "if an inlet needs one of two leavers' crystals, the later one stays" {
+  var game = new_game(names)
+  game.dish.set_baffle(List.filled_by(grid.side, column => grid.at(column, 9)))
+  expect game.leave(1, outset) == [] and game.leave(0, outset) == [0]
+  expect game.dish.size_of(1) == 1
+}
+
 test "the largest crystal leads, and a tie is shared" {
   var game = new_game(names[..3])
   grow_along(edit game.dish, 0, "j6")
@@ -111,6 +159,40 @@ fn random_move(edit rng: Rng) -> Move {
     0 => :inlet(rng.between(1, 8))
     1..=3 => :baffle(at, at + rng.below(3))
     else => :grow(at)
+  }
+}
+
+test "in a cluttered dish, leavers turn to glass unless that would trap a particle" (seed: u64) {
+  var game = new_game(names), rng = random.new(seed)
+  game.dish = samples.cluttered(4, edit rng)
+  for _ in 0..rng.below(120) {
+    game.dish.set_baffle([rng.below(spot_count)]) catch _ {}
+  }
+
+  while game.to_move() is some(seat) {
+    var cells = copy game.dish.cells, turned = List<Seat>(), is_due = true
+    if rng.chance(0.2) and game.players.count(player => player.has_left) < 2 {
+      leaver = rng.below(4)
+      turned = game.leave(leaver, outset)
+      is_due = leaver == seat and game.ending() is none
+    } else {
+      report = game.play(seat, random_move(edit rng), outset, edit rng) catch _ { continue }
+      expect report.catches.all(caught => cells.has(:crystal(caught.owner)))
+      cells = report.dish.cells
+      for caught in report.catches { cells[caught.spot] = :crystal(caught.owner) }
+      turned = report.turned_to_glass
+    }
+
+    var expected = List<Seat>()
+    for owner, player in game.players {
+      proposed = as_glass(cells, owner)
+      if is_due and player.has_left and proposed != cells and not has_trap(proposed) {
+        cells = proposed
+        expected.push(owner)
+      }
+    }
+
+    expect turned == expected and game.dish.cells == cells and not has_trap(cells)
   }
 }
 

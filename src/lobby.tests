@@ -2,6 +2,7 @@ import random { Rng }
 import ./forecast { forecast }
 import ./grid
 import ./picture
+import ./samples { as_glass, has_trap }
 import ./talk
 
 type Who = Int where 0 <= it < 5
@@ -191,6 +192,8 @@ data ModelGame {
   turn: Int = 0,
   spent_ms: Int = 0,       // of this turn
   missed: List<Int> = [],  // the turns that ran out of time
+  glass: List<Who> = [],   // whose crystals have turned to glass
+  shown_turn: Int = 0,     // the turn of the room's latest map
 }
 
 data ModelRoom { waiting: List<Who> = [], game: ModelGame? = none }
@@ -326,8 +329,14 @@ fn Trial.run_out_of_time(edit self, room: Int) {
     }
 
     model.gone.push(who)
+    var cells = copy before.dish.cells
+    for seat, player in model.seats {
+      proposed = as_glass(cells, seat)
+      if model.gone.has(player) and not has_trap(proposed) { cells = proposed }
+    }
+
     @rooms[room].waiting.retain(member => member != who)
-    if @game_in(room) is some(after) { expect after.dish == before.dish }
+    if @game_in(room) is some(after) { expect after.dish.cells == cells }
   } else {
     map = picture.draw(before.dish, before.players, forecast(before.dish, :any_inlet))
     for member in members {
@@ -369,8 +378,31 @@ fn Trial.expect_prompts(edit self, room: Int, heard: [Text]) {
     }
   }
 
+  if @game_in(room) is some(running) {
+    model.expect_glass(running.dish, members.map(member => heard[member]))
+  } else if members.size < 2 {
+    expect heard.all(text => not text.contains("turns to glass"))
+  }
+
   @rooms[room].game = if is_over { none } else { model }
   expect (@game_in(room) is none) == is_over
+}
+
+// Checks that just the leavers' crystals are glass by the next turn, and that the room heard so
+// once.
+fn ModelGame.expect_glass(edit self, board: dish.Dish, heard: [Text]) {
+  for seat, who in @seats {
+    is_due = @turn != @shown_turn and @gone.has(who) and not @glass.has(who)
+    turns = is_due and not has_trap(as_glass(board.cells, seat))
+    if turns { @glass.push(who) }
+
+    expect (board.size_of(seat) == 0) == @glass.has(who)
+    for text in heard {
+      expect text.count("p{who}'s crystal turns to glass.\n") == if turns { 1 } else { 0 }
+    }
+  }
+
+  @shown_turn = @turn
 }
 
 // A move for this client. One that grows is beside some crystal, though it may be a rival's.

@@ -649,6 +649,45 @@ test "the crystal of a player who runs out of time twice turns to glass" with sc
   })
 }
 
+test "a hint keeps its chance when someone leaves before the move is made" with scenarios {
+  with_server(() => {
+    begin_game("lab", ["ann", "bob", "cy"])
+    [move, chance, _] = send("ann", "hint\n")
+        .lines()[0]
+        .split_in(ascii_set(":,"))
+        .map(part => "{part}")
+      else panic("that isn't a hint")
+    close("cy")
+    expect receive("ann").starts_with("cy leaves.\n\nTurn 1 of 24.")
+
+    news = send("ann", "{move}\n")
+    expect news.lines()[5].ends_with(chance)
+    expect news.contains("cy's crystal turns to glass.\n\nTurn 2 of 24.")
+  })
+}
+
+test "a crystal turns to glass once, however leavings, a move and the clock come together"
+    with scenarios {
+  with_turn_seconds(2, () => {
+    began = start_clock(["ann", "bob", "cy", "di"])
+    _ = receive("bob")
+    of_ann = each("inlet 1\n", "leave\n", "")
+    wait_until(began + each(1999, 2000, 2001))
+    _ = simulate(only: [], () => tasks.all(() => type_in("ann", of_ann), () => close("di")))
+    wait(500ms)
+    heard = glance("cy")
+    type_in("bob", "inlet 2\n")
+    news = heard + read_until("cy", "Turn 3 of 24")
+
+    (before, after) = news.cut_text("di's crystal turns to glass.\n")
+    rest = after else panic("di's crystal is still there")
+    expect before.contains("di leaves.\n") and not before.contains("di (left), 0 cells")
+    expect not rest.contains("di's crystal") and not rest.contains("sticks to di")
+    expect rest.count("d: di") == rest.count("d: di (left), 0 cells") and marked('d', rest) == []
+    expect news.count(glass_news) == if of_ann == "leave\n" { 1 } else { 0 }
+  })
+}
+
 test "a leaving that ends the game changes nothing in the dish" with scenarios {
   with_server(() => {
     begin_game("lab", ["ann", "bob"])

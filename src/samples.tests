@@ -1,6 +1,6 @@
 // Helpers for tests that set up a game, or a dish by naming its spots.
 import random { Rng }
-import ./dish { Dish, PlayerCount, Seat }
+import ./dish { Cell, Dish, Inlet, PlayerCount, Seat, spot_of }
 import ./game { Game, Player }
 import ./grid { Spot }
 import ./particles
@@ -41,4 +41,29 @@ pub fn cover_all_inlets_but_one(edit dish: Dish) {
   grow_along(edit dish, 0, "g11 g12 g13 g14 g15 g16 g17 g18 g19 f13 e13 d13 c13 b13")
   grow_along(edit dish, 1, "m9 m8 m7 m6 m5 m4 m3 m2 m1 n7 o7 p7 q7 r7 s7")
   grow_along(edit dish, 1, "m11 m12 m13 m14 m15 m16 m17 m18 m19 n13 o13 p13 q13 r13 s13 n10")
+}
+
+// ## A plain model of turning to glass
+
+pub fn as_glass(cells: [Cell], owner: Seat) -> List<Cell> {
+  cells.map(cell => if cell == :crystal(owner) { Cell.glass } else { cell })
+}
+
+// Spreads out from the inlet over empty spots, to see if a particle could touch a crystal.
+fn is_trap(cells: [Cell], inlet: Inlet) -> Bool {
+  var pool: List<Spot> = [spot_of(inlet)], done = 0
+  while pool.get(done) is some(at) {
+    for next in grid.neighbors(at) {
+      if cells[next] is :crystal(_) { return false }
+      if cells[next] is :empty { pool.push_unique(next) }
+    }
+
+    done += 1
+  }
+
+  true
+}
+
+pub fn has_trap(cells: [Cell]) -> Bool {
+  [1, 2, 3, 4, 5, 6, 7, 8].any(inlet => cells[spot_of(inlet)] is :empty and is_trap(cells, inlet))
 }
