@@ -202,6 +202,9 @@ pub fn Dish.turn_to_glass(edit self, owner: Seat) -> Bool {
   claim result == not (old self).needs(owner)
   claim @cells == if result { glassed(old @cells, [owner]) } else { old @cells }
   claim @seeds == old @seeds
+  claim every seat: Seat {
+    @size_of(seat) == if result and seat == owner { 0 } else { (old self).size_of(seat) }
+  }
 
   cells = @cells.map(cell => if cell == :crystal(owner) { Cell.glass } else { cell })
   if not feeds_open_inlets(@cells, cells) { return false }
@@ -235,6 +238,16 @@ fn reaches_crystal(cells: [Cell], reached: [Bool]) -> Bool {
 }
 
 // ## Lemmas
+
+pub proof fn is_still_needed(before: Dish, after: Dish, turned: Seat, owner: Seat) {
+  require before.needs(owner), after.cells == glassed(before.cells, [turned])
+  claim after.needs(owner)
+
+  paths.still_leads(
+    unblocked(glassed(after.cells, [owner])),
+    unblocked(glassed(before.cells, [owner])),
+  )
+}
 
 proof fn growth_stays_rooted(cells: [Cell], seeds: [Spot], owner: Seat, parent: Spot, spot: Spot) {
   require cells.size == spot_count, every each: Spot { is_rooted(cells, seeds, each) }

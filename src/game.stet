@@ -145,6 +145,18 @@ pub spec fn Game.has_gained_nothing(self, seat: Seat, report: Report) -> Bool {
     and (report.turned_to_glass.has(seat) or @dish.size_of(seat) == report.dish.size_of(seat))
 }
 
+// Whoever had no crystal before this turn had no chance in it, caught nothing and still has none.
+pub spec fn Game.has_revived_none(self, earlier: Dish, report: Report) -> Bool {
+  every seat in 0..@players.size {
+    if not earlier.has_crystal(seat) {
+      seat < report.prospects.size
+        and report.prospects[seat] is none
+        and every caught in report.catches { caught.owner != seat }
+        and not @dish.has_crystal(seat)
+    }
+  }
+}
+
 pub fn Game.ending(self) -> Ending? {
   claim (result is not none) == @is_over()
 
@@ -238,6 +250,9 @@ pub fn Game.play(edit self, seat: Seat, move: Move, now: MonotonicTime, edit rng
   // **Nobody who stays ever loses a cell.**
   claim @keeps_all_but_leavers(old @dish)
 
+  // **Nothing sticks to a crystal that has turned to glass.**
+  claim if succeeds { @has_revived_none(old @dish, result) }
+
   // A crystal that's reported to have no chance doesn't grow in the release that follows.
   claim if succeeds {
     every other in 0..result.prospects.size {
@@ -274,7 +289,7 @@ pub fn Game.miss_turn(edit self, seat: Seat, now: MonotonicTime, edit rng: Rng) 
 
   claim is_release(result.dish, result.entry, result.catches)
   claim @has_glassed(with_catches(result.dish.cells, result.catches), result.turned_to_glass)
-  claim @keeps_all_but_leavers(old @dish)
+  claim @keeps_all_but_leavers(old @dish) and @has_revived_none(old @dish, result)
 
   // It shows no chance for just the crystals that particles can't reach, and those don't grow.
   claim result.prospects.size == @players.size and every other in 0..result.prospects.size {
@@ -325,6 +340,7 @@ fn make_move(edit board: Dish, seat: Seat, move: Move) -> Entry {
   }
 
   claim board.keeps_all_of(old board)
+  claim every other: Seat { board.has_crystal(other) == (old board).has_crystal(other) }
 
   match move {
     :grow(spot) => board.grow(seat, spot)
@@ -393,10 +409,35 @@ pub fn Game.leave(edit self, seat: Seat, now: MonotonicTime) -> List<Seat> {
 fn Game.turn_leavers_to_glass(edit self) -> List<Seat> {
   claim identical(self, Game { ..old self, dish: @dish })
   claim @has_glassed(old @dish.cells, result)
+  claim every seat: Seat {
+    @dish.size_of(seat) == if result.has(seat) { 0 } else { (old @dish).size_of(seat) }
+  }
+
+  claim every seat: Seat {
+    if @dish.has_crystal(seat) { (old @dish).has_crystal(seat) }
+  }
 
   var turned = List<Seat>()
   for seat in 0..@players.size {
-    if @players[seat].has_left and @dish.has_crystal(seat) and @dish.turn_to_glass(seat) {
+    invariant @dish.cells == glassed(old @dish.cells, turned)
+    invariant every each: Seat {
+      @dish.size_of(each) == if turned.has(each) { 0 } else { (old @dish).size_of(each) }
+    }
+
+    invariant every earlier in 0..seat {
+      if @players[earlier].has_left and @dish.has_crystal(earlier) { @dish.needs(earlier) }
+    }
+
+    if not @players[seat].has_left or not @dish.has_crystal(seat) { continue }
+    spec before = @dish
+    if @dish.turn_to_glass(seat) {
+      // More glass frees no crystal that was needed, so one pass is enough.
+      prove every other: Seat {
+        if before.needs(other) { @dish.needs(other) }
+      } by {
+        dish.is_still_needed(before, @dish, seat, other)
+      }
+
       turned.push(seat)
     }
   }

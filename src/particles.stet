@@ -159,6 +159,7 @@ pub fn release(edit dish: Dish, entry: Entry, edit rng: Rng) -> List<Catch> {
     dish.size_of(seat) == (old dish).size_of(seat) + result.count(caught => caught.owner == seat)
   }
 
+  claim every seat: Seat { dish.has_crystal(seat) == (old dish).has_crystal(seat) }
   claim dish.keeps_all_of(old dish)
   claim is_release(old dish, entry, result) and dish.cells == with_catches(old dish.cells, result)
   claim never panics
