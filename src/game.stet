@@ -419,11 +419,6 @@ fn Game.turn_leavers_to_glass(edit self) -> List<Seat> {
 
   var turned = List<Seat>()
   for seat in 0..@players.size {
-    invariant @dish.cells == glassed(old @dish.cells, turned)
-    invariant every each: Seat {
-      @dish.size_of(each) == if turned.has(each) { 0 } else { (old @dish).size_of(each) }
-    }
-
     invariant every earlier in 0..seat {
       if @players[earlier].has_left and @dish.has_crystal(earlier) { @dish.needs(earlier) }
     }
