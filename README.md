@@ -69,6 +69,13 @@ If your time runs out, the turn goes on without your move: the chances are print
 
 If you run out of time on two of your own turns in a row, it's as if you had typed `leave`. That turn has no release, and you stay connected. No clock runs during a shutdown.
 
+### Leaving
+If you leave a game that goes on without you, your crystal turns to glass, whether you type `leave` or `quit`, disconnect or run out of time twice. Each of its cells, the seed too, is then like a baffle's: it's drawn as `#` and catches nothing, particles go around it, and nobody can grow or set a baffle there. An inlet that it covered stays closed. Your turns pass with no release.
+
+The room reads "ann's crystal turns to glass." when the turn that's under way ends. That's at once if the turn was yours. Another player's turn has its release first, so the chances and hints that they were shown stay true. A leaving that ends the game changes nothing in the dish.
+
+There's one exception, since no particle may be trapped. While an open inlet leads to no other crystal, yours stays and goes on catching particles. It turns to glass at the end of the first turn after which no open inlet needs it.
+
 ### Computer players
 Between games, anyone in a room can add one with `bot easy` or `bot hard`, and remove one by its name, as in `dismiss hard1`. It takes one of the four places, can win, and stays for later games. It moves within a second, never runs out of time and never sets a baffle. When the last person goes, so do the room and its game.
 
@@ -88,26 +95,32 @@ Only you read it. It doesn't use your turn or stop your clock, and you may ask a
 
 ## What's proved
 **The dish**
-- Every crystal cell is connected to its owner's seed, by cells of the same crystal. No turn removes a cell or changes its owner.
-- No inlet is ever cut off from every crystal.
+- Every crystal cell is connected to its owner's seed, by cells of the same crystal. No turn or leaving removes glass, or takes a cell from a player who stays.
+- No open inlet is ever cut off from every crystal.
 - No particle is ever trapped: wherever it has wandered, it still has a way to a crystal. A release never panics. How long a particle takes to find that way is up to chance, so it isn't proved that a walk ends.
 
 **A move**
 - A move is accepted exactly when it's that player's turn, its time hasn't run out and the move is legal. A refused move leaves the game as it was.
 - `grow` is legal on an empty spot beside the mover's own crystal, and adds just that cell to it.
-- A baffle is legal if it's one to three empty spots in a row or a column and cuts no inlet off. It puts glass on just the spots from one end to the other.
+- A baffle is legal if it's one to three empty spots in a row or a column and neither covers an open inlet nor cuts one off. It puts glass on just the spots from one end to the other.
 - `inlet` is legal if that inlet is open, and the turn's particles then enter only there.
 - The lobby makes a client's move only in that client's room, and from the seat that has their name. Reading the command, keeping the names in a room different, and that the lobby does pass each move on and keep its result, are only tested.
 
 **The forecast and the release**
 - A turn's report has the forecast for the dish as the move left it, and for the inlets that it allows. The release starts from that same dish and those inlets.
 - The forecast gives a crystal no chance exactly when no particle can touch it without first touching a crystal somewhere else. Such a crystal gains nothing from any particle of that release.
-- Each reported particle adds one cell to the crystal that caught it, at a spot that it could reach from its inlet, and nothing else changes. A release has three unless its inlets are all covered.
+- Each reported particle adds one cell to the crystal that caught it, at a spot that it could reach from its inlet, and the release changes nothing else. A release has three unless its inlets are all covered.
 - The code that draws a map is handed the forecast for that map's dish. What it then prints is only tested.
 
 **The game**
 - Turns go round the seats in order, and pass over just the players who have left.
 - A game is over exactly when 24 turns have gone, every inlet is covered or fewer than two players remain. The winners are exactly the remaining players with the most cells. Announcing that is only tested.
+
+**A leaver's crystal**
+- When a turn ends, each leaver's crystal turns to glass, whole, unless an open inlet would then be cut off. No other crystal does.
+- A leaving on another player's turn, or one that ends the game, changes nothing in the dish.
+- A crystal that has turned to glass has no chance in any later release, catches nothing and never has a cell again.
+- That each way of going counts as that player's leaving, and what the room then reads, are only tested.
 
 **The clock**
 - A game's first turn has the full time, and so does each that follows a move, a miss or the mover's leaving. A refused move, or another player's leaving, doesn't change the deadline.
