@@ -93,6 +93,15 @@ On your turn, in any game, `hint` shows the three moves that are worth most to y
 
 Only you read it. It doesn't use your turn or stop your clock, and you may ask again.
 
+## How much load it takes
+Two things are promised within a second: a computer player moves within one, and no turn outlasts its time by more than one. There's no limit on computer players or hints, so enough of either can break both promises.
+
+On four cores, they were measured to hold up to:
+- **400 rooms** of one person and three hard computer players, all playing without pause
+- **100 people** sending `hint` without pause
+
+The slowest computer move took 0.7 seconds, even with both loads at once, and no turn ended more than 0.6 seconds late. At 1,000 such rooms, or 500 such people, some runs kept the promises and others took 2 seconds. A slower or busier machine takes less load.
+
 ## What's proved
 **The dish**
 - Every crystal cell is connected to its owner's seed, by cells of the same crystal. No turn or leaving removes glass, or takes a cell from a player who stays.
