@@ -103,49 +103,56 @@ On four cores, they were measured to hold up to:
 The slowest computer move took 0.7 seconds, even with both loads at once, and no turn ended more than 0.6 seconds late. At 1,000 such rooms, or 500 such people, some runs kept the promises and others took 2 seconds. A slower or busier machine takes less load.
 
 ## What's proved
+The proofs cover the rules of the game. They leave out three jobs, which are only tested: reading what you type, working out the percentages, and printing what happened.
+
 **The dish**
-- Every crystal cell is connected to its owner's seed, by cells of the same crystal. No turn or leaving removes glass, or takes a cell from a player who stays.
+- Every crystal cell is connected to its owner's seed, by cells of the same crystal.
+- No turn or leaving removes glass, or takes a cell from a player who stays.
 - No open inlet is ever cut off from every crystal.
-- No particle is ever trapped: wherever it has wandered, it still has a way to a crystal. A release never panics. How long a particle takes to find that way is up to chance, so it isn't proved that a walk ends.
+- No particle is ever trapped: wherever it has wandered, it still has a way to a crystal. How soon it finds that way is up to chance, so it isn't proved that a walk ends.
 
 **A move**
 - A move is accepted exactly when it's that player's turn, its time hasn't run out and the move is legal. A refused move leaves the game as it was.
-- `grow` is legal on an empty spot beside the mover's own crystal, and adds just that cell to it.
+- `grow` is legal on an empty spot beside your own crystal, and adds just that cell to it.
 - A baffle is legal if it's one to three empty spots in a row or a column and neither covers an open inlet nor cuts one off. It puts glass on just the spots from one end to the other.
 - `inlet` is legal if that inlet is open, and the turn's particles then enter only there.
-- The lobby makes a client's move only in that client's room, and from the seat that has their name. Reading the command, keeping the names in a room different, and that the lobby does pass each move on and keep its result, are only tested.
+- You can move only in your own room's game, and only as the player who has your name. It's only tested that the names in a room differ, and that each move does reach the game and is kept.
 
 **The forecast and the release**
-- A turn's report has the forecast for the dish as the move left it, and for the inlets that it allows. The release starts from that same dish and those inlets.
-- The forecast gives a crystal no chance exactly when no particle can touch it without first touching a crystal somewhere else. Such a crystal gains nothing from any particle of that release.
-- Each reported particle adds one cell to the crystal that caught it, at a spot that it could reach from its inlet, and the release changes nothing else. A release has three unless its inlets are all covered.
-- The code that draws a map is handed the forecast for that map's dish. What it then prints is only tested.
+- The forecast before a release is made for the dish as the move left it, and for the inlets that the move allows. The release starts from that same dish and those inlets.
+- Each map is drawn from the forecast for its own dish.
+- A crystal has no chance exactly when no particle can touch it without first touching a crystal somewhere else. It then gains nothing from that release.
+- Each particle adds one cell to the crystal that caught it, at a spot that it could reach from its inlet. The release changes nothing else, and never panics.
+- A release has three particles, unless all the inlets that it may use get covered first.
 
 **The game**
-- Turns go round the seats in order, and pass over just the players who have left.
-- A game is over exactly when 24 turns have gone, every inlet is covered or fewer than two players remain. The winners are exactly the remaining players with the most cells. Announcing that is only tested.
+- Turns go round the players in order, and pass over just those who have left.
+- A game is over exactly when 24 turns have gone, every inlet is covered or fewer than two players remain. The winners are exactly the remaining players with the most cells.
 
-**A leaver's crystal**
+**Leaving**
 - When a turn ends, each leaver's crystal turns to glass, whole, unless an open inlet would then be cut off. No other crystal does.
-- A leaving on another player's turn, or one that ends the game, changes nothing in the dish.
+- Your leaving doesn't change the dish partway through another player's turn. If it ends the game, it doesn't change the dish at all.
 - A crystal that has turned to glass has no chance in any later release, catches nothing and never has a cell again.
-- That each way of going counts as that player's leaving, and what the room then reads, are only tested.
+- Every room, and so every game, has a person in it.
+
+These hold once a player counts as having left. It's only tested that `leave`, `quit`, a disconnection and a second missed turn each take the right player out.
 
 **The clock**
-- A game's first turn has the full time, and so does each that follows a move, a miss or the mover's leaving. A refused move, or another player's leaving, doesn't change the deadline.
-- No turn is missed before its deadline, and no person's move is accepted from then on. A computer player never misses a turn.
-- A missed turn counts as one turn, and leaves its player in the game. Its forecast and its release start from the dish as it stood, use any open inlet, and keep all the rules above.
-- The clock puts a player out only when their deadline has come and they missed their turn before too. They never get a second missed turn in a row in place of that.
-- All of this goes by the time that the lobby is given. That it's given the right time, and that an overdue turn is then ended, are only tested.
+- Each turn starts with the full time. A refused move, or another player's leaving, doesn't change its deadline.
+- No turn is missed before its deadline, and no person's move is accepted in it from then on. A computer player never misses a turn.
+- A missed turn counts as one turn, and leaves you in the game. Its particles enter the dish as it stood, at any open inlet, and keep all the rules above.
+- The clock puts you out only when your time is up and you missed your previous turn too. That second miss never has a release.
+
+These go by the time that the game is told. It's only tested that this is the right time, and that an overdue turn is then ended.
 
 **Computer players and hints**
-- Every room, and so every game, has a person among its members. That a person who disconnects stops being a member is only tested.
-- A move that a computer player chooses is legal, and isn't a baffle. The lobby makes such a move only on the turn of a computer player of that level, in the seat and the dish that it's told the move was chosen for. That each turn does get its move is only tested.
-- A hinted move is legal, and has the very chance that its turn's forecast gives the mover. A hint is given only on the asker's turn, for their seat and the dish as it stands. Printing it, and that it has the best three moves, are only tested.
-- Asking for a hint changes no room, game or deadline.
+- A computer player chooses a legal move, and never a baffle.
+- The server moves for a computer player only on that player's turn. It's only tested that each such turn does get its move, and that a move chosen for an earlier dish is dropped.
+- You get a hint only on your own turn, for your crystal and the dish as it stands. Asking changes no room, game or deadline.
+- A hinted move is legal, and its chance comes from the very forecast that the turn has if you make it. It's only tested that the hint takes your own chance from that forecast, and that its three moves are the best.
 
 **A connection**
-- While a connection waits for input, even partway through a line, it uses only the kind of wait that news can interrupt. That the news then arrives is only tested.
+- While the server waits for you to type, even partway through a line, news from your room can interrupt the wait. That the news then reaches you is only tested.
 
 ## What's checked at run time
 - A new dish has no inlet cut off.
