@@ -45,6 +45,38 @@ test "a hint can put an inlet first" {
   ]
 }
 
+test "a hint doesn't promise three cells from an inlet that fewer could cover" {
+  (branch, lines) = each(
+    (
+      "c7 b7",
+      [
+        "inlet 6: 82% chance, worth 2.46",
+        "grow g11: 41% chance, worth 2.22",
+        "grow g6: 40% chance, worth 2.20",
+      ],
+    ),
+    (
+      "c7",
+      [
+        "inlet 6: 81% chance, worth 2.44",
+        "grow g11: 40% chance, worth 2.21",
+        "grow g6: 40% chance, worth 2.19",
+      ],
+    ),
+    (
+      "",
+      [
+        "inlet 7: 96% chance, worth 2.87",
+        "inlet 6: 81% chance, worth 2.42",
+        "grow g11: 40% chance, worth 2.20",
+      ],
+    ),
+  )
+
+  position = Position { dish: samples.nearing_inlet_7(branch), seat: 0 }
+  expect hint(strategy.advise(position)).lines() == lines
+}
+
 test "each hinted move can be typed, and the map then prints its chance" (seed: u64) {
   var rng = random.new(seed), game = new_game(names[..rng.between(2, 3)])
   for _ in 0..rng.below(24) {

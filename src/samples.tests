@@ -43,6 +43,14 @@ pub fn cover_all_inlets_but_one(edit dish: Dish) {
   grow_along(edit dish, 1, "m11 m12 m13 m14 m15 m16 m17 m18 m19 n13 o13 p13 q13 r13 s13 n10")
 }
 
+// The first of two crystals has a branch that goes toward inlet 7, through d7 and then these spots.
+pub fn nearing_inlet_7(names: Str) -> Dish {
+  var dish = Dish.new(2)
+  grow_along(edit dish, 0, "g9 g8 g7 f7 e7 d7 {names}")
+  grow_along(edit dish, 1, "m9 m8 m7 m6 m5 m11 m12 m13 m14 m15 l10 k10")
+  dish
+}
+
 // ## A plain model of turning to glass
 
 pub fn as_glass(cells: [Cell], owner: Seat) -> List<Cell> {

@@ -54,6 +54,30 @@ test "covering the last inlet leaves no chance, and is worth 1" {
   expect rating.odds is none and rating.worth() == 1.0
 }
 
+test "an inlet is worth less as a crystal nears it, and hard then chooses another" {
+  (branch, worth, chosen): (Str, Str, Move) =
+    each(("c7 b7", "1.00", :inlet(6)), ("c7", "1.97", :inlet(6)), ("", "2.87", :inlet(7)))
+  position = Position { dish: samples.nearing_inlet_7(branch), seat: 0 }
+  var rng = random.new(1)
+  expect rate(position, :inlet(7)).worth().to_fixed(2) == worth
+  expect choose(:hard, position, edit rng) == chosen
+}
+
+test "beside the last open inlet, a move counts one particle, or none if it covers that" {
+  var dish = Dish.new(2)
+  samples.cover_all_inlets_but_one(edit dish)
+  position = Position { dish, seat: 0 }
+  expect rate(position, :inlet(6)).worth() == 1.0
+  for move in growing_moves(position) {
+    rating = rate(position, move)
+    if move == :grow(spot("a13")) {
+      expect rating.odds is none and rating.worth() == 1.0
+    } else {
+      expect rating.odds == Odds { chance: 1.0, is_contested: false } and rating.worth() == 2.0
+    }
+  }
+}
+
 // Easy makes just these moves from the first seat, and each about as often.
 fn expect_even_choice(dish: Dish, moves: [Move]) {
   position = Position { dish, seat: 0 }
