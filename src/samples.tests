@@ -35,6 +35,17 @@ pub fn cluttered(players: PlayerCount, edit rng: Rng) -> Dish {
   dish
 }
 
+// Returns a cluttered dish whose crystals have grown to the rim, and often have few inlets left.
+pub fn overgrown(players: PlayerCount, edit rng: Rng) -> Dish {
+  var dish = cluttered(players, edit rng)
+  most_open = [1, 2, 3, 7][rng.below(4)]
+  while particles.open_inlets(dish, :any_inlet).size > most_open {
+    _ = particles.release(edit dish, :only(rng.between(1, 8)), edit rng)
+  }
+
+  dish
+}
+
 // Grows a new dish's two crystals over every inlet but 6, which the first can cover at a13.
 pub fn cover_all_inlets_but_one(edit dish: Dish) {
   grow_along(edit dish, 0, "g9 g8 g7 g6 g5 g4 g3 g2 g1 f7 e7 d7 c7 b7 a7")

@@ -1,7 +1,8 @@
 import random
-import ./dish { PlayerCount }
+import ./dish { Cell, PlayerCount, spot_of }
 import ./forecast { forecast }
-import ./samples { cluttered, spot, spots }
+import ./grid { Spot }
+import ./samples { cluttered, overgrown, spot, spots }
 
 fn best_moves(dish: Dish, seat: Seat) -> List<Move> {
   advise(Position { dish, seat }).best.map(rating => rating.move)
@@ -99,6 +100,59 @@ test "with nowhere to grow, easy chooses any open inlet" {
   var dish = walled_in()
   samples.grow_along(edit dish, 1, "m9 m8 m7 m6 m5 m4 m3 m2 m1")
   expect_even_choice(dish, List.filled_by(7, i => Move.inlet(i + 2)))
+}
+
+// ## Against the release itself
+
+// Everywhere that a particle from one of these spots could stick.
+fn landings(cells: [Cell], from: [Spot]) -> List<Spot> {
+  var pending = copy from, seen = Set.of(from), found = List<Spot>()
+  while pending.pop() is some(at) {
+    around = grid.neighbors(at)
+    if around.any(next => cells[next] is :crystal(_)) {
+      found.push(at)
+      continue
+    }
+
+    for next in around {
+      if cells[next] is :empty and seen.add(next) { pending.push(next) }
+    }
+  }
+
+  found
+}
+
+// Tries every way that up to `most` particles could fall, and returns the fewest that get in.
+fn shortest_release(edit cells: [Cell], inlets: [Spot], most: Int) -> Int {
+  open = inlets.filter(at => cells[at] is :empty)
+  if open.is_empty() { return 0 }
+  if most == 1 { return 1 }
+
+  var fewest = most
+  for at in landings(cells, open) {
+    cells[at] = :crystal(0)
+    fewest = min(fewest, 1 + shortest_release(edit cells, open, most - 1))
+    cells[at] = :empty
+  }
+
+  fewest
+}
+
+test "a move's worth counts just the particles that enter however they fall" (
+  players: PlayerCount,
+  seed: u64,
+) {
+  var rng = random.new(seed)
+  position = Position { dish: overgrown(players, edit rng), seat: rng.below(players) }
+  for move in growing_moves(position) + inlet_moves(position) {
+    var cells = copy position.dish.cells, inlets = List.filled_by(8, i => spot_of(i + 1))
+    if move is :grow(at) { cells[at] = :crystal(position.seat) }
+    if move is :inlet(chosen) { inlets = [spot_of(chosen)] }
+
+    rating = rate(position, move)
+    caught = F64(shortest_release(edit cells, inlets, 3)) * (rating.odds?.chance else 0.0)
+    expect rating.worth() == caught + if move is :grow(_) { 1.0 } else { 0.0 }
+  }
 }
 
 // ## Against a plain model
