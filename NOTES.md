@@ -18,6 +18,7 @@
 12. No room or game goes on without a person in it.
 13. If I stay, I lose no cell by another's leaving.
 14. Nothing sticks to a crystal that has turned to glass.
+15. A move's worth counts no particle that might not enter.
 
 ## Other rules
 - A particle sticks as soon as it's side by side with a crystal cell. Corners don't count. If it touches several cells at once, each is as likely to catch it.

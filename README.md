@@ -82,7 +82,15 @@ Between games, anyone in a room can add one with `bot easy` or `bot hard`, and r
 - **Easy** grows at a random legal spot. With nowhere to grow, it chooses a random open inlet.
 - **Hard** makes the `grow` or `inlet` move that's worth most.
 
-A move's **worth** is 3 times your chance of catching the next particle after that move, plus 1 for a `grow`. That's roughly how many cells the turn will gain you. Moves within a millionth of the best are tied. Then a `grow` comes before an `inlet`, the spot nearest the top and then the left comes first, and so does the lowest inlet.
+A move's **worth** is your chance of catching the next particle after that move, times the fewest particles that its release can have, plus 1 for a `grow`. That's roughly how many cells the turn will gain you. A release stops once its inlets are covered, so in the dish as the move leaves it, an open inlet counts:
+
+- **1** if it shares a side with any crystal
+- otherwise **2** if it shares a side with an empty spot that shares a side with any crystal
+- otherwise **3**
+
+An `inlet` move has its inlet's count. A `grow` has the sum for all open inlets, up to 3.
+
+Moves within a millionth of the best are tied. Then a `grow` comes before an `inlet`, the spot nearest the top and then the left comes first, and so does the lowest inlet.
 
 ### Hints
 On your turn, in any game, `hint` shows the three moves that are worth most to you. The first is what hard would play.

@@ -37,6 +37,9 @@ pub data Report {
   turned_to_glass: List<Seat> = [],  // whose crystals did, after the release
 }
 
+// What's known of a move's release before the move is made.
+pub data Preview { prospects: List<Prospect?>, fewest_particles: Int }
+
 pub type Ending = out_of_turns | inlets_covered | others_left
 
 pub table Refusal | message: Str {
@@ -238,7 +241,9 @@ pub fn Game.play(edit self, seat: Seat, move: Move, now: MonotonicTime, edit rng
   }
 
   // **It's the very forecast that a preview of the move had.**
-  claim if succeeds { identical(result.prospects, preview(old @dish, seat, move)) }
+  claim if succeeds {
+    identical(result.prospects, preview(old @dish, seat, move).prospects)
+  }
 
   // It shows no chance for just the crystals that those particles can't reach.
   claim if succeeds {
@@ -323,13 +328,15 @@ fn Game.finish_turn(
   Report { dish: before, entry, prospects, catches, turned_to_glass: @turn_leavers_to_glass() }
 }
 
-// The forecast that a turn would have if this were its move.
-pub fn preview(board: Dish, seat: Seat, move: Move) -> List<Prospect?> {
+pub fn preview(board: Dish, seat: Seat, move: Move) -> Preview {
   proved require is_legal(board, seat, move)
 
   var next = copy board
   entry = make_move(edit next, seat, move) catch _ { panic("only a legal move is previewed") }
-  forecast(next, entry)
+  Preview {
+    prospects: forecast(next, entry),
+    fewest_particles: particles.fewest_in_release(next, entry),
+  }
 }
 
 // Returns where this turn's particles enter.

@@ -946,7 +946,14 @@ test "help fits a terminal, and quit closes the connection" with scenarios {
     help = send("ann", "help\n").lines()
     expect 10 < help.size < 24 and help.all(line => line.size <= 80)
     expect help.any(line => line.starts_with("A turn has 3600 seconds on its clock."))
-    for topic in ["bot easy", "bot hard", "dismiss NAME", "Type hint", "worth is 3 times"] {
+    for topic in [
+      "bot easy",
+      "bot hard",
+      "dismiss NAME",
+      "Type hint",
+      "worth is",
+      "times the fewest particles",
+    ] {
       expect help.any(line => line.contains(topic))
     }
 

@@ -148,6 +148,21 @@ pub spec fn is_release(before: Dish, entry: Entry, catches: [Catch]) -> Bool {
     })
 }
 
+// A release has at least this many particles, however they fall. Inlets are too far apart for the
+// same ones to help cover two.
+pub fn fewest_in_release(dish: Dish, entry: Entry) -> Int {
+  min(per_release, open_inlets(dish, entry).sum(inlet => fewest_through(dish, inlet)))
+}
+
+// One particle covers an inlet that's beside a crystal, and two may if it's a step further away.
+fn fewest_through(dish: Dish, inlet: Inlet) -> Int {
+  if is_beside_crystal(dish, spot_of(inlet)) { return 1 }
+  if steps_from(dish, spot_of(inlet)).any(next => is_beside_crystal(dish, next)) { return 2 }
+  per_release
+}
+
+fn is_beside_crystal(dish: Dish, spot: Spot) -> Bool { not tips_around(dish, spot).is_empty() }
+
 // Lets particles in one at a time, so each meets what the earlier ones built. It stops early if
 // they cover the last inlet that it may use.
 pub fn release(edit dish: Dish, entry: Entry, edit rng: Rng) -> List<Catch> {

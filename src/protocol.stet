@@ -42,10 +42,10 @@ pub fn help(turn_time: Duration) -> Text {
       baffle c4 c6     set 1 to 3 spots of glass, in a row or a column
       inlet 3          send this turn's particles in at inlet 3, and not at random
 
-    Type hint first for the 3 moves that are worth most. A move's worth is 3 times
-    your chance of catching the next particle after it, plus 1 for a grow.
     Covering an inlet closes it. Glass may never cut one off from every crystal.
-
+    Type hint for the 3 moves worth most. A move's worth is your chance of catching
+    the next particle after it, times the fewest particles that its release can have
+    (3, unless 1 or 2 could cover all the inlets it uses), plus 1 for a grow.
     A turn has {time} on its clock. Run out of time, and the particles enter
     without your move. Do that on two of your turns in a row, and you leave.
 

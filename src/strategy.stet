@@ -3,7 +3,7 @@
 import random { Rng }
 import ./dish { Dish, Seat }
 import ./forecast { Odds, odds_of }
-import ./game { Level, Move, is_legal }
+import ./game { Level, Move, Preview, is_legal }
 import ./grid { spot_count }
 import ./particles
 
@@ -13,20 +13,20 @@ const tie_margin = 1e-6
 // A dish, and who is to move in it.
 pub data Position { dish: Dish, seat: Seat }
 
-// A move, and the odds that it gives the mover of catching the next particle.
-pub data Rating { move: Move, odds: Odds? }
+// A move, the odds that it gives the mover of catching the next particle, and the fewest particles
+// that its release can have.
+pub data Rating { move: Move, odds: Odds?, fewest_particles: Int }
 
 // The moves that are worth most in a position, best first.
 pub type Advice { pub readonly position: Position, pub readonly best: List<Rating> }
-  // **An advised move is legal, and has the odds that its turn would.**
+  // **An advised move is legal, and has the odds and the fewest particles that its turn would.**
   claim every rating in @best { is_rated_truly(@position, rating) }
 
 spec fn is_rated_truly(position: Position, rating: Rating) -> Bool {
-  is_candidate(position, rating.move)
-    and identical(
-      rating.odds,
-      odds_of(game.preview(position.dish, position.seat, rating.move), position.seat),
-    )
+  if not is_candidate(position, rating.move) { return false }
+  preview = game.preview(position.dish, position.seat, rating.move)
+  identical(rating.odds, odds_of(preview.prospects, position.seat))
+    and rating.fewest_particles == preview.fewest_particles
 }
 
 spec fn is_candidate(position: Position, move: Move) -> Bool {
@@ -61,14 +61,15 @@ fn inlet_moves(position: Position) -> List<Move> {
 
 // About how many cells the turn would gain.
 pub fn Rating.worth(self) -> F64 {
-  F64(particles.per_release) * (@odds?.chance else 0.0) + if @move is :grow(_) { 1.0 } else { 0.0 }
+  F64(@fewest_particles) * (@odds?.chance else 0.0) + if @move is :grow(_) { 1.0 } else { 0.0 }
 }
 
 fn rate(position: Position, move: Move) -> Rating {
   proved require is_candidate(position, move)
   claim is_rated_truly(position, result)
 
-  Rating { move, odds: odds_of(game.preview(position.dish, position.seat, move), position.seat) }
+  Preview { prospects, fewest_particles } = game.preview(position.dish, position.seat, move)
+  Rating { move, odds: odds_of(prospects, position.seat), fewest_particles }
 }
 
 // This makes a forecast for every move, which takes milliseconds. So the server calls it on a

@@ -1,5 +1,5 @@
 import random
-import ./dish { Cell, PlayerCount, spot_of }
+import ./dish { Cell, Inlet, PlayerCount, spot_of }
 import ./forecast { forecast }
 import ./grid { Spot }
 import ./samples { cluttered, overgrown, spot, spots }
@@ -24,7 +24,7 @@ test "of moves that tie, the top comes first, then the left, and the lowest inle
 }
 
 fn rated(move: Move, chance: F64) -> Rating {
-  Rating { move, odds: Odds { chance, is_contested: true } }
+  Rating { move, odds: Odds { chance, is_contested: true }, fewest_particles: 3 }
 }
 
 test "a tie is within a millionth of the best that's left" {
@@ -160,19 +160,33 @@ test "a move's worth counts just the particles that enter however they fall" (
 // Tries every move on a copy of the dish. `order` is what breaks a tie.
 data Tried { move: Move, worth: F64, order: (Int, Int, Int) }
 
+fn touches_crystal(dish: Dish, at: Spot) -> Bool {
+  grid.neighbors(at).any(next => dish.cells[next] is :crystal(_))
+}
+
+fn count_for(dish: Dish, inlet: Inlet) -> Int {
+  at = spot_of(inlet)
+  if dish.cells[at] is not :empty { return 0 }
+  if touches_crystal(dish, at) { return 1 }
+  is_near =
+    grid.neighbors(at).any(next => dish.cells[next] is :empty and touches_crystal(dish, next))
+  if is_near { 2 } else { 3 }
+}
+
 fn try_every_move(dish: Dish, seat: Seat) -> List<Tried> {
   var tried = List<Tried>()
   for inlet in 1..=8 {
     game.check_open(dish, inlet) catch _ { continue }
-    chance = forecast(dish, :only(inlet))[seat]?.chance else 0.0
-    tried.push(Tried { move: :inlet(inlet), worth: 3.0 * chance, order: (1, inlet, 0) })
+    worth = F64(count_for(dish, inlet)) * (forecast(dish, :only(inlet))[seat]?.chance else 0.0)
+    tried.push(Tried { move: :inlet(inlet), worth, order: (1, inlet, 0) })
   }
 
   for column in 0..19 {
     for row in 0..19 {
       var grown = copy dish
       grown.grow(seat, grid.at(column, row)) catch _ { continue }
-      worth = 3.0 * (forecast(grown, :any_inlet)[seat]?.chance else 0.0) + 1.0
+      count = min(3, List.filled_by(8, i => count_for(grown, i + 1)).sum())
+      worth = F64(count) * (forecast(grown, :any_inlet)[seat]?.chance else 0.0) + 1.0
       tried.push(Tried { move: :grow(grid.at(column, row)), worth, order: (0, row, column) })
     }
   }
@@ -182,7 +196,7 @@ fn try_every_move(dish: Dish, seat: Seat) -> List<Tried> {
 
 test "the advice, and hard's move, agree with a plain model" (players: PlayerCount, seed: u64) {
   var rng = random.new(seed)
-  dish = cluttered(players, edit rng)
+  dish = if each(false, true) { overgrown(players, edit rng) } else { cluttered(players, edit rng) }
   seat = rng.below(players)
   var rest = try_every_move(dish, seat)
 
