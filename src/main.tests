@@ -699,6 +699,71 @@ test "a leaving that ends the game changes nothing in the dish" with scenarios {
   })
 }
 
+const stay_news = "ann's crystal stays, since an open inlet leads to no other.\n"
+
+// Plays six turns, after which inlet 1 leads only to ann. Then she leaves on her turn.
+fn leave_a_needed_crystal() {
+  players = ["ann", "bob", "cy"]
+  begin_game("lab", players)
+  moves = [
+    "baffle i4 i6", "baffle k4 k6", "baffle i1 i3", "baffle k2 k3", "baffle l2 m2", "inlet 5",
+  ]
+  for turn, move in moves {
+    expect not send(players[turn % 3], "{move}\n").contains("Refused")
+    for player in players { _ = receive(player) }
+  }
+
+  expect send("ann", "leave\n") == "You leave lab.\n"
+  for player in players[1..] {
+    expect receive(player).starts_with("ann leaves.\n{stay_news}\nTurn 8 of 24.")
+  }
+}
+
+test "each turn says why a leaver's crystal stays, until its inlet is covered" with scenarios {
+  with_server(() => {
+    leave_a_needed_crystal()
+    players = ["bob", "cy"]
+    var is_covered = false
+    for turn in 0..5 {
+      (mover, other) = (players[turn % 2], players[1 - turn % 2])
+      expect not send(mover, "look\n").contains("ann's crystal")
+      news = send(mover, "inlet {if is_covered { 2 + turn } else { 1 }}\n")
+      covers = news.contains(" at m1, and covers the inlet.")
+      expected = if is_covered { "" } else if covers { glass_news } else { stay_news }
+      for heard in [news, receive(other)] {
+        last_particle = heard.split_text("A particle from").last() else panic("there's no release")
+        expect last_particle.cut('\n').1?.starts_with("{expected}\nTurn ") == true
+        expect heard.count("ann's crystal") == expected.count("ann's crystal")
+      }
+
+      is_covered = is_covered or covers
+      expect is_covered or turn < 2
+    }
+  })
+}
+
+test "a leaving that ends the game has no news of a crystal that stays" with scenarios {
+  with_server(() => {
+    leave_a_needed_crystal()
+    _ = send("bob", "leave\n")
+    news = receive("cy")
+    expect news.starts_with("bob leaves.\n\nThe final dish:\n") and not news.contains("'s crystal")
+    expect last_line(news).starts_with("cy wins with ")
+  })
+}
+
+test "a missed turn says why a leaver's crystal stays, and one that's passed over doesn't"
+    with scenarios {
+  with_server(() => {
+    leave_a_needed_crystal()
+    expect send("bob", "inlet 3\n").count(stay_news) == 1
+    wait(121s)
+    news = receive("bob")
+    expect news.starts_with("\ncy runs out of time.\n") and news.count(stay_news) == 1
+    expect news.contains(".\n{stay_news}\nTurn 11 of 24.")
+  })
+}
+
 // ## Hints
 
 const opening_hint = """
