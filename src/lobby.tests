@@ -381,25 +381,32 @@ fn Trial.expect_prompts(edit self, room: Int, heard: [Text]) {
   if @game_in(room) is some(running) {
     model.expect_glass(running.dish, members.map(member => heard[member]))
   } else if members.size < 2 {
-    expect heard.all(text => not text.contains("turns to glass"))
+    expect heard.all(text => not text.contains("'s crystal"))
   }
 
   @rooms[room].game = if is_over { none } else { model }
   expect (@game_in(room) is none) == is_over
 }
 
-// Checks that just the leavers' crystals are glass by the next turn, and that the room heard so
-// once.
+// Checks that just the leavers' crystals are glass by the next turn, and that the room heard what
+// became of each one that was due.
 fn ModelGame.expect_glass(edit self, board: dish.Dish, heard: [Text]) {
+  var of_glass = List<Text>(), of_staying = List<Text>()
   for seat, who in @seats {
     is_due = @turn != @shown_turn and @gone.has(who) and not @glass.has(who)
-    turns = is_due and not has_trap(as_glass(board.cells, seat))
-    if turns { @glass.push(who) }
+    if is_due and has_trap(as_glass(board.cells, seat)) {
+      of_staying.push("p{who}'s crystal stays, since an open inlet leads to no other.")
+    } else if is_due {
+      of_glass.push("p{who}'s crystal turns to glass.")
+      @glass.push(who)
+    }
 
     expect (board.size_of(seat) == 0) == @glass.has(who)
-    for text in heard {
-      expect text.count("p{who}'s crystal turns to glass.\n") == if turns { 1 } else { 0 }
-    }
+  }
+
+  for text in heard {
+    expect text.lines().filter(line => line.contains("'s crystal")).join("\n")
+      == (of_glass + of_staying).join("\n")
   }
 
   @shown_turn = @turn
@@ -442,6 +449,37 @@ test "through game after game, each turn is its player's, and only their room he
     }
 
     trial.state.expect_consistent()
+  }
+}
+
+// In a game of four, each seat's baffles make a corridor from an inlet to its seed.
+const corridors: List<List<Text>> = [
+  ["f4 f6", "h4 h6", "f1 f3", "h1 h3"],
+  ["l4 l6", "n4 n6", "l1 l3", "n1 n3"],
+  ["l14 l16", "n14 n16", "l17 l19", "n17 n19"],
+  ["f14 f16", "h14 h16", "f17 f19", "h17 h19"],
+]
+
+test "where inlets lead to one crystal, each turn tells what became of every leaver's" (seed: u64) {
+  var trial = Trial.new(), rng = random.new(seed), order: List<Who> = [0, 1, 2, 3]
+  for who in 0..4 { trial.join(who, 0) }
+  trial.start(0)
+  rng.shuffle(edit order)
+  for step in 0..8 {
+    ends = samples.spots(corridors[order[step % 2]][step / 2])
+    trial.play(
+      trial.rooms[0].game?.mover() else panic("the game goes on"),
+      :baffle(ends[0], ends[1]),
+    )
+  }
+
+  while trial.rooms[0].game?.mover() is some(mover) {
+    match rng.below(20) {
+      0 => trial.leave(rng.below(4))
+      1..=4 => trial.leave(order[rng.below(2)])
+      5..=8 => trial.wait(120_000)
+      else => trial.play(mover, trial.some_move(mover, edit rng))
+    }
   }
 }
 
