@@ -1,7 +1,7 @@
 # Notes
 
 ## Open questions
-- What should happen when a leaver's crystal is the only one that an open inlet leads to? As glass it would trap that inlet's particles, which rule 3 forbids. So it stays a crystal, and goes on catching, until a turn ends with no open inlet that depends on it. The other way would be to turn it to glass anyway and close the inlet.
+None.
 
 ## What must always hold
 1. Every cell of my crystal is connected to my seed, and nobody can take one from me while I stay in the game.
@@ -19,6 +19,7 @@
 13. If I stay, I lose no cell by another's leaving.
 14. Nothing sticks to a crystal that has turned to glass.
 15. A move's worth counts no particle that might not enter.
+16. The room is told whenever an inlet keeps a leaver's crystal from turning to glass.
 
 ## Other rules
 - A particle sticks as soon as it's side by side with a crystal cell. Corners don't count. If it touches several cells at once, each is as likely to catch it.
@@ -38,7 +39,7 @@
 - A player who leaves or disconnects can't return to that game or win it. Their turns pass with no release. The last player left wins.
 - A leaver's crystal turns to glass when the turn that's under way ends, which is at once if it was their own. Another player's turn keeps its dish through its release, so that the chances and hints that they were shown stay true (rules 4, 9 and 11). That goes for a game's last turn too.
 - A leaving that ends the game changes nothing in the dish, even if an earlier leaver's crystal has yet to turn to glass.
-- If two leavers' crystals are due to turn to glass together, they go in the order of play. So if an inlet needs one of the two, the later one stays.
+- If two leavers' crystals are due to turn to glass together, they go in the order of play. So if an inlet needs one of the two, the later one stays. News of crystals that stay follows any news of glass, and is in the order of play too.
 - A move is in time if the server reads it before the deadline. One that it reads later is refused, after the room has been told that the time ran out. A `leave` or a disconnection that late comes after the missed turn too.
 - A shutdown abandons every game, and nobody wins by it. A move during one is in time if there was time left when it began.
 - A computer player has no clock. If the server is too busy to move it within a second, it moves late, and the next turn still has its full time.

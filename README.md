@@ -72,9 +72,9 @@ If you run out of time on two of your own turns in a row, it's as if you had typ
 ### Leaving
 If you leave a game that goes on without you, your crystal turns to glass, whether you type `leave` or `quit`, disconnect or run out of time twice. Each of its cells, the seed too, is then like a baffle's: it's drawn as `#` and catches nothing, particles go around it, and nobody can grow or set a baffle there. An inlet that it covered stays closed. Your turns pass with no release.
 
-The room reads "ann's crystal turns to glass." when the turn that's under way ends. That's at once if the turn was yours. Another player's turn has its release first, so the chances and hints that they were shown stay true. A leaving that ends the game changes nothing in the dish.
+The room reads "ann's crystal turns to glass." when the turn that's under way ends. That's at once if the turn was yours. Another player's turn has its release first, so the chances and hints that they were shown stay true. A leaving that ends the game changes nothing in the dish, and brings no news of any crystal.
 
-There's one exception, since no particle may be trapped. While an open inlet leads to no other crystal, yours stays and goes on catching particles. It turns to glass at the end of the first turn after which no open inlet needs it.
+There's one exception, since no particle may be trapped. While an open inlet leads to no other crystal, yours stays and goes on catching particles, and that inlet stays open. The room reads "ann's crystal stays, since an open inlet leads to no other." each time that it would have turned to glass. That's at the end of each turn that's played, missed or left, but not one that's passed over. It turns to glass at the end of the first turn after which no open inlet needs it.
 
 ### Computer players
 Between games, anyone in a room can add one with `bot easy` or `bot hard`, and remove one by its name, as in `dismiss hard1`. It takes one of the four places, can win, and stays for later games. It moves within a second, never runs out of time and never sets a baffle. When the last person goes, so do the room and its game.

@@ -34,7 +34,13 @@ pub data Report {
   entry: Entry,
   prospects: List<Prospect?>,
   catches: List<Catch>,
-  turned_to_glass: List<Seat> = [],  // whose crystals did, after the release
+  glassing: Glassing = Glassing {},  // after the release
+}
+
+// What became of leavers' crystals when a turn ended. Each list is in the order of play.
+pub data Glassing {
+  turned: List<Seat> = [],  // to glass
+  stayed: List<Seat> = [],  // since an open inlet leads to no other crystal
 }
 
 // What's known of a move's release before the move is made.
@@ -119,15 +125,19 @@ pub spec fn Game.has_begun_turn(self, before: Game, now: MonotonicTime) -> Bool 
   @turn_time == before.turn_time and @deadline == now + @turn_time
 }
 
-// The dish has these cells, except that the crystals in `turned` are glass. Each of those was a
-// leaver's, and any leaver's that's still there is one that an open inlet can't do without.
-pub spec fn Game.has_glassed(self, cells: [Cell], turned: [Seat]) -> Bool {
-  @dish.cells == glassed(cells, turned)
-    and every seat in turned {
+// The dish has these cells, except that the crystals that `turned` are glass. Each of those was a
+// leaver's. Those that `stayed` are just the other leavers', and an open inlet needs each of them.
+pub spec fn Game.has_glassed(self, cells: [Cell], glassing: Glassing) -> Bool {
+  @dish.cells == glassed(cells, glassing.turned)
+    and every seat in glassing.turned {
       seat < @players.size and @players[seat].has_left and cells.has(:crystal(seat))
     }
     and every seat in 0..@players.size {
       if @players[seat].has_left and @dish.has_crystal(seat) { @dish.needs(seat) }
+    }
+    and every seat: Seat {
+      glassing.stayed.has(seat)
+        == (seat < @players.size and @players[seat].has_left and @dish.has_crystal(seat))
     }
 }
 
@@ -145,7 +155,7 @@ pub spec fn Game.keeps_all_but_leavers(self, earlier: Dish) -> Bool {
 // This crystal caught nothing in the turn's release, and kept its size unless it turned to glass.
 pub spec fn Game.has_gained_nothing(self, seat: Seat, report: Report) -> Bool {
   every caught in report.catches { caught.owner != seat }
-    and (report.turned_to_glass.has(seat) or @dish.size_of(seat) == report.dish.size_of(seat))
+    and (report.glassing.turned.has(seat) or @dish.size_of(seat) == report.dish.size_of(seat))
 }
 
 // Whoever had no crystal before this turn had no chance in it, caught nothing and still has none.
@@ -237,7 +247,7 @@ pub fn Game.play(edit self, seat: Seat, move: Move, now: MonotonicTime, edit rng
 
   // **Then leavers' crystals turn to glass,** and nothing else changes.
   claim if succeeds {
-    @has_glassed(with_catches(result.dish.cells, result.catches), result.turned_to_glass)
+    @has_glassed(with_catches(result.dish.cells, result.catches), result.glassing)
   }
 
   // **It's the very forecast that a preview of the move had.**
@@ -293,7 +303,7 @@ pub fn Game.miss_turn(edit self, seat: Seat, now: MonotonicTime, edit rng: Rng) 
   }
 
   claim is_release(result.dish, result.entry, result.catches)
-  claim @has_glassed(with_catches(result.dish.cells, result.catches), result.turned_to_glass)
+  claim @has_glassed(with_catches(result.dish.cells, result.catches), result.glassing)
   claim @keeps_all_but_leavers(old @dish) and @has_revived_none(old @dish, result)
 
   // It shows no chance for just the crystals that particles can't reach, and those don't grow.
@@ -325,7 +335,7 @@ fn Game.finish_turn(
   @turn += 1
   @deadline = now + @turn_time
   @skip_those_who_left()
-  Report { dish: before, entry, prospects, catches, turned_to_glass: @turn_leavers_to_glass() }
+  Report { dish: before, entry, prospects, catches, glassing: @turn_leavers_to_glass() }
 }
 
 pub fn preview(board: Dish, seat: Seat, move: Move) -> Preview {
@@ -381,14 +391,13 @@ fn pane_between(from: Spot, to: Spot) -> List<Spot>? {
   List.filled_by(length, i => min(from, to) + i * stride)
 }
 
-// Returns the seats whose crystals have turned to glass.
-pub fn Game.leave(edit self, seat: Seat, now: MonotonicTime) -> List<Seat> {
+pub fn Game.leave(edit self, seat: Seat, now: MonotonicTime) -> Glassing {
   // **Leavers' crystals turn to glass if a new turn begins.** Otherwise the dish is as it was, so
   // the mover's chances and hints stay true.
   claim if (old self).to_move() == seat and not @is_over() {
     @has_glassed(old @dish.cells, result)
   } else {
-    identical(@dish, old @dish) and result.is_empty()
+    identical(@dish, old @dish) and result.turned.is_empty() and result.stayed.is_empty()
   }
 
   // **Nobody who stays loses a cell.**
@@ -409,22 +418,22 @@ pub fn Game.leave(edit self, seat: Seat, now: MonotonicTime) -> List<Seat> {
   if was_to_move { @deadline = now + @turn_time }
   @players[seat].has_left = true
   @skip_those_who_left()
-  if was_to_move and @ending() is none { @turn_leavers_to_glass() } else { [] }
+  if was_to_move and @ending() is none { @turn_leavers_to_glass() } else { Glassing {} }
 }
 
 // Call this only between turns. A crystal that an open inlet needs is tried again the next time.
-fn Game.turn_leavers_to_glass(edit self) -> List<Seat> {
+fn Game.turn_leavers_to_glass(edit self) -> Glassing {
   claim identical(self, Game { ..old self, dish: @dish })
   claim @has_glassed(old @dish.cells, result)
   claim every seat: Seat {
-    @dish.size_of(seat) == if result.has(seat) { 0 } else { (old @dish).size_of(seat) }
+    @dish.size_of(seat) == if result.turned.has(seat) { 0 } else { (old @dish).size_of(seat) }
   }
 
   claim every seat: Seat {
     if @dish.has_crystal(seat) { (old @dish).has_crystal(seat) }
   }
 
-  var turned = List<Seat>()
+  var turned = List<Seat>(), stayed = List<Seat>()
   for seat in 0..@players.size {
     invariant every earlier in 0..seat {
       if @players[earlier].has_left and @dish.has_crystal(earlier) { @dish.needs(earlier) }
@@ -441,10 +450,12 @@ fn Game.turn_leavers_to_glass(edit self) -> List<Seat> {
       }
 
       turned.push(seat)
+    } else {
+      stayed.push(seat)
     }
   }
 
-  turned
+  Glassing { turned, stayed }
 }
 
 // A skipped turn has no release.

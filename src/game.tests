@@ -77,21 +77,22 @@ test "the turns of a player who left are skipped, and the last one left wins" {
 
 test "one who leaves on another's turn is glass when that ends, however it does" {
   var game = new_game(names), rng = random.new(1)
-  expect game.leave(3, outset) == [] and game.dish == Dish.new(4)
+  expect game.leave(3, outset) == Glassing {} and game.dish == Dish.new(4)
 
-  (turned, expected): (List<Seat>, List<Seat>) = match each("move", "miss", "leave") {
-    "move" => (game.play(0, :inlet(1), outset, edit rng).turned_to_glass, [3])
-    "miss" => (game.miss_turn(0, outset + 120s, edit rng).turned_to_glass, [3])
+  (glassing, expected): (Glassing, List<Seat>) = match each("move", "miss", "leave") {
+    "move" => (game.play(0, :inlet(1), outset, edit rng).glassing, [3])
+    "miss" => (game.miss_turn(0, outset + 120s, edit rng).glassing, [3])
     else => (game.leave(0, outset), [0, 3])
   }
 
-  expect turned == expected and turned.all(seat => game.dish.size_of(seat) == 0)
-  expect game.play(1, :inlet(2), outset + 120s - 1us, edit rng).turned_to_glass == []
+  expect glassing == Glassing { turned: expected }
+  expect expected.all(seat => game.dish.size_of(seat) == 0)
+  expect game.play(1, :inlet(2), outset + 120s - 1us, edit rng).glassing == Glassing {}
 }
 
 test "a leaving that ends the game turns no crystal to glass, even an earlier leaver's" {
   var game = new_game(names[..3])
-  expect game.leave(2, outset) == [] and game.leave(each(0, 1), outset) == []
+  expect game.leave(2, outset) == Glassing {} and game.leave(each(0, 1), outset) == Glassing {}
   expect game.ending() == :others_left and game.dish == Dish.new(3)
 }
 
@@ -99,15 +100,15 @@ test "a crystal is glass in the final dish if its player left during the last tu
   var game = new_game(names[..3]), rng = random.new(1)
   game.turn = 23
   _ = game.leave(0, outset)
-  expect game.play(2, :inlet(1), outset, edit rng).turned_to_glass == [0]
+  expect game.play(2, :inlet(1), outset, edit rng).glassing == Glassing { turned: [0] }
   expect game.ending() == :out_of_turns
 }
 
 test "a leaver's crystal that an inlet needs stays until that inlet is covered" {
   var game = new_game(names[..3]), rng = random.new(1)
   grow_along(edit game.dish, 0, "j6 j5 k5 l5 m5 m4 m3 m2 l2 l1")
-  expect game.leave(0, outset) == []
-  expect game.play(1, :inlet(4), outset, edit rng).turned_to_glass == []
+  expect game.leave(0, outset) == Glassing { stayed: [0] }
+  expect game.play(1, :inlet(4), outset, edit rng).glassing == Glassing { stayed: [0] }
 
   report = game.play(2, :inlet(1), outset, edit rng)
   expect narration.turn(game, 2, :inlet(1), report)
@@ -119,8 +120,22 @@ test "a leaver's crystal that an inlet needs stays until that inlet is covered" 
 test "if an inlet needs one of two leavers' crystals, the later one stays" {
   var game = new_game(names)
   game.dish.set_baffle(List.filled_by(grid.side, column => grid.at(column, 9)))
-  expect game.leave(1, outset) == [] and game.leave(0, outset) == [0]
+  expect game.leave(1, outset) == Glassing {}
+  expect game.leave(0, outset) == Glassing { turned: [0], stayed: [1] }
   expect game.dish.size_of(1) == 1
+}
+
+test "a crystal that stays is told after a later one's glass, even on the last turn" {
+  var game = new_game(names), rng = random.new(1)
+  grow_along(edit game.dish, 0, "g6 g5 g4 g3 g2 h2 h1")
+  game.turn = 23
+  for seat in [0, 1] { _ = game.leave(seat, outset) }
+
+  report = game.play(3, :inlet(5), outset, edit rng)
+  expect narration.turn(game, 3, :inlet(5), report).lines().last_items(2) == [
+    "bob's crystal turns to glass.",
+    "ann's crystal stays, since an open inlet leads to no other.",
+  ]
 }
 
 test "the largest crystal leads, and a tie is shared" {
@@ -170,29 +185,32 @@ test "in a cluttered dish, leavers turn to glass unless that would trap a partic
   }
 
   while game.to_move() is some(seat) {
-    var cells = copy game.dish.cells, turned = List<Seat>(), is_due = true
+    var cells = copy game.dish.cells, glassing = Glassing {}, is_due = true
     if rng.chance(0.2) and game.players.count(player => player.has_left) < 2 {
       leaver = rng.below(4)
-      turned = game.leave(leaver, outset)
+      glassing = game.leave(leaver, outset)
       is_due = leaver == seat and game.ending() is none
     } else {
       report = game.play(seat, random_move(edit rng), outset, edit rng) catch _ { continue }
       expect report.catches.all(caught => cells.has(:crystal(caught.owner)))
       cells = report.dish.cells
       for caught in report.catches { cells[caught.spot] = :crystal(caught.owner) }
-      turned = report.turned_to_glass
+      glassing = report.glassing
     }
 
-    var expected = List<Seat>()
+    var expected = Glassing {}
     for owner, player in game.players {
       proposed = as_glass(cells, owner)
-      if is_due and player.has_left and proposed != cells and not has_trap(proposed) {
+      if not is_due or not player.has_left or proposed == cells { continue }
+      if has_trap(proposed) {
+        expected.stayed.push(owner)
+      } else {
         cells = proposed
-        expected.push(owner)
+        expected.turned.push(owner)
       }
     }
 
-    expect turned == expected and game.dish.cells == cells and not has_trap(cells)
+    expect glassing == expected and game.dish.cells == cells and not has_trap(cells)
   }
 }
 

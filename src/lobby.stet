@@ -205,8 +205,8 @@ fn Lobby.leave(edit self, edit tx: Tx, id: ClientId) {
   member = room.members.remove(room.position_of(id))
   var news = "{member.name} leaves.\n"
   if edit room.game is some(running) {
-    turned = running.leave(seat_of(running, member), @now)
-    news.add(narration.turning_to_glass(running, turned))
+    glassing = running.leave(seat_of(running, member), @now)
+    news.add(narration.leavers_crystals(running, glassing))
   }
 
   @tell_room(edit tx, room_name, news)

@@ -1018,6 +1018,7 @@ test "help fits a terminal, and quit closes the connection" with scenarios {
       "Type hint",
       "worth is",
       "times the fewest particles",
+      "turns to glass unless an inlet needs it",
     ] {
       expect help.any(line => line.contains(topic))
     }

@@ -1,14 +1,14 @@
 // Puts a game's events into words.
 import ./dish { Seat }
 import ./forecast { forecast }
-import ./game { Game, Move, Report, turn_count }
+import ./game { Game, Glassing, Move, Report, turn_count }
 import ./grid
 import ./particles { Entry }
 import ./picture
 import ./strategy { Advice }
 
 // The move if there was one, the forecast that was made for its release, where each particle ended,
-// and any crystal that then turned to glass.
+// and what then became of leavers' crystals.
 pub fn turn(game: Game, seat: Seat, move: Move?, report: Report) -> Text {
   claim before picture.draw(board, _, prospects) {
     identical(board, report.dish) and identical(prospects, report.prospects)
@@ -16,7 +16,7 @@ pub fn turn(game: Game, seat: Seat, move: Move?, report: Report) -> Text {
 
   action = if move is some(made) { describe_move(made) } else { "runs out of time" }
   var text = "\n{game.players[seat].name} {action}.\n"
-  glass_news = turning_to_glass(game, report.turned_to_glass)
+  glass_news = leavers_crystals(game, report.glassing)
   if report.catches.is_empty() { return text + "That covers the last inlet.\n" + glass_news }
 
   text.add("Before the release, the chances from {describe_entry(report.entry)} are:\n")
@@ -32,8 +32,17 @@ pub fn turn(game: Game, seat: Seat, move: Move?, report: Report) -> Text {
   text + glass_news
 }
 
-pub fn turning_to_glass(game: Game, seats: [Seat]) -> Text {
-  seats.map(seat => "{game.players[seat].name}'s crystal turns to glass.\n").join("")
+pub fn leavers_crystals(game: Game, glassing: Glassing) -> Text {
+  var text = ""
+  for seat in glassing.turned {
+    text.add("{game.players[seat].name}'s crystal turns to glass.\n")
+  }
+
+  for seat in glassing.stayed {
+    text.add("{game.players[seat].name}'s crystal stays, since an open inlet leads to no other.\n")
+  }
+
+  text
 }
 
 fn describe_move(move: Move) -> Text {

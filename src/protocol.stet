@@ -36,7 +36,6 @@ pub fn help(turn_time: Duration) -> Text {
       start            begin a game for the 2 to 4 players in your room
       look             show the map again; look 3 has the chances from inlet 3 alone
       leave            give up your place and any game; quit disconnects you too
-
     On your turn, make one move:
       grow f10         add a cell beside your crystal, in column f and row 10
       baffle c4 c6     set 1 to 3 spots of glass, in a row or a column
@@ -48,6 +47,7 @@ pub fn help(turn_time: Duration) -> Text {
     (3, unless 1 or 2 could cover all the inlets it uses), plus 1 for a grow.
     A turn has {time} on its clock. Run out of time, and the particles enter
     without your move. Do that on two of your turns in a row, and you leave.
+    A leaver's crystal turns to glass unless an inlet needs it.
 
     """
 }
