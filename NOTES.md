@@ -40,7 +40,7 @@ None.
 - A leaver's crystal turns to glass when the turn that's under way ends, which is at once if it was their own. Another player's turn keeps its dish through its release, so that the chances and hints that they were shown stay true (rules 4, 9 and 11). That goes for a game's last turn too.
 - A leaving that ends the game changes nothing in the dish, even if an earlier leaver's crystal has yet to turn to glass.
 - If two leavers' crystals are due to turn to glass together, they go in the order of play. So if an inlet needs one of the two, the later one stays. News of crystals that stay follows any news of glass, and is in the order of play too.
-- A move is in time if the server reads it before the deadline. One that it reads later is refused, after the room has been told that the time ran out. A `leave` or a disconnection that late comes after the missed turn too.
+- A move counts for the turn that's under way when the server reads it. A turn is over at its deadline, so the room is told that the time ran out before a later move is played or refused. A `leave` or a disconnection that late comes after the missed turn too.
 - A shutdown abandons every game, and nobody wins by it. A move during one is in time if there was time left when it began.
 - A computer player has no clock. If the server is too busy to move it within a second, it moves late, and the next turn still has its full time.
 - `bot` without a proper level is refused for that first, wherever it's typed, as any mistyped command is. `dismiss` takes any one word as a name.

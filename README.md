@@ -65,7 +65,9 @@ The server then prints every crystal's chance of catching the next particle, rel
 ### The clock
 Each turn has the full time, counted from its start, and the line after "Your turn" says how many seconds are left. Nothing restarts or pauses it: not `look`, a refused move or another player's leaving.
 
-If your time runs out, the turn goes on without your move: the chances are printed, three particles enter at any open inlet, and it counts as one of the 24. You stay in the game, and can still win it. A move that comes too late is refused.
+If your time runs out, the turn goes on without your move: the chances are printed, three particles enter at any open inlet, and it counts as one of the 24. You stay in the game, and can still win it.
+
+A move counts for the turn that's under way when the server reads it. So one that comes too late is refused if it's someone else's turn by then, and is your next move if your turn has come round again. **Take care against computer players.** They move so quickly that a late move is usually played on your next turn, in a dish that you haven't seen. If your time runs out while you're typing, erase the line.
 
 If you run out of time on two of your own turns in a row, it's as if you had typed `leave`. That turn has no release, and you stay connected. No clock runs during a shutdown.
 

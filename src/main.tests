@@ -503,6 +503,27 @@ test "a move is accepted right up to the deadline, and refused from then on" (ma
   })
 }
 
+test "a late move counts for the turn that's under way when it's read" with scenarios {
+  with_turn_seconds(1, () => {
+    is_against_bot = each(true, false)
+    gather("lab", ["ann"])
+    if is_against_bot { _ = send("ann", "bot hard\n") } else { gather("lab", ["bob"]) }
+    began = scenarios.now()
+    _ = send("ann", "start\n")
+    wait_until(began + 1400)
+
+    news = send("ann", "inlet 3\n")
+    expect news.starts_with("\nann runs out of time.\n")
+    if is_against_bot {
+      (before, after) = news.cut_text("\nTurn 3 of 24.")
+      expect before.contains("Waiting for hard1.\n\nhard1 ") and not news.contains("Refused")
+      expect after?.contains("You have 1 second.\n\nann chooses inlet 3.\n") == true
+    } else {
+      expect news.ends_with("Waiting for bob.\nRefused: It isn't your turn.\n")
+    }
+  })
+}
+
 test "a turn ends once, when a move, a leaving and the clock all come together" with scenarios {
   with_turn_seconds(2, () => {
     began = start_clock(["ann", "bob", "cy", "di"])
