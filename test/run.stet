@@ -1,10 +1,10 @@
 // Plays many whole games at once on the built server, over real sockets, beside a client that has
 // stopped reading. Then it lets the real clock end as many, and times computer players beside a
-// flood of hints. The program's path is in PROGRAM, and a free port in PORT.
-import exec
+// flood of hints, and in a crowd.
 import net
-import settings
 import tasks
+import ./crowd
+import ./harness { LineReader, with_server }
 
 const room_count = 50
 const players_per_room = 4
@@ -83,18 +83,6 @@ fn sit_through_game(port: net.Port, room: Int) {
   if stalled.next() is none { panic("the stalled client was sent nothing") }
 }
 
-// Reads a line at a time, for when messages may run together.
-type LineReader { client: net.Conn, lines: Deque<Text> = Deque(), partial: Text = "" }
-
-fn LineReader.next_line(edit self) -> Text {
-  loop {
-    if @lines.pop_front() is some(line) { return line }
-    text = @partial + (@client.next() else panic("the server hung up")).utf8_lossy()
-    for line in text.split('\n') { @lines.push_back(line) }
-    @partial = @lines.pop_back() else panic("a split has a last part")
-  }
-}
-
 // Plays game after game against three hard computer players for five seconds, by following hints.
 fn play_against_bots(port: net.Port, room: Int) {
   var reader = LineReader { client: net.connect("127.0.0.1", port) }
@@ -137,19 +125,6 @@ fn flood_with_hints(port: net.Port) {
   if took < 2s or took > 3s { panic("a turn of 2s took {took}") }
 }
 
-fn with_server<E>(turn_seconds: Int, act: fn(net.Port) fails E) {
-  program = Env.get("PROGRAM") else panic("PROGRAM isn't set")
-  port = settings.port("PORT") else panic("PORT isn't set")
-  command =
-    exec.any_program(program, ["--listen", "127.0.0.1:{port}", "--turn-seconds", "{turn_seconds}"])
-  :started(server) = exec.start(command, exec.Start { output: :pipe, error: :inherit })
-    else panic("the server didn't start")
-  if Exec.stream(server, :output)?.next() is none { panic("the server didn't start") }
-
-  _ = tasks.limit_waits(50s, () => act(port))
-  if exec.stop(server, :term, 10s) is not :exited(0) { panic("the server didn't stop cleanly") }
-}
-
 fn main() {
   with_server(120, port => {
     stalled = stop_reading(port)
@@ -169,4 +144,6 @@ fn main() {
       () => tasks.each_index(20, room => play_against_bots(port, room)),
     )
   })
+
+  crowd.play(rooms: 100, addresses: 200, seconds: 5)
 }
