@@ -15,7 +15,10 @@ pub fn play(rooms: Int, addresses: Int, seconds: Int) {
     end = Clock.monotonic() + 1s * (seconds + 1)
     (moves, sittings) = tasks.all(
       () => tasks.map_index(rooms, i => time_moves(connect(port, i % addresses), i, end)),
-      () => tasks.map_index(hinter_count, i => time_hints(connect(port, (rooms + i) % addresses), i)),
+      () => tasks.map_index(
+        hinter_count,
+        i => time_hints(connect(port, (rooms + i) % addresses), i),
+      ),
     )
 
     Console.print("{rooms} rooms, from {addresses.with_noun("address", "addresses")}:")
