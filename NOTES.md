@@ -20,6 +20,7 @@ None.
 14. Nothing sticks to a crystal that has turned to glass.
 15. A move's worth counts no particle that might not enter.
 16. The room is told whenever an inlet keeps a leaver's crystal from turning to glass.
+17. At the load in README.md, a computer player moves within a second, wherever people connect from.
 
 ## Other rules
 - A particle sticks as soon as it's side by side with a crystal cell. Corners don't count. If it touches several cells at once, each is as likely to catch it.
@@ -43,6 +44,7 @@ None.
 - A move counts for the turn that's under way when the server reads it. A turn is over at its deadline, so the room is told that the time ran out before a later move is played or refused. A `leave` or a disconnection that late comes after the missed turn too.
 - A shutdown abandons every game, and nobody wins by it. A move during one is in time if there was time left when it began.
 - A computer player has no clock. If the server is too busy to move it within a second, it moves late, and the next turn still has its full time.
+- Hints and computer players wait in one line to be worked out, whatever address they come from.
 - `bot` without a proper level is refused for that first, wherever it's typed, as any mistyped command is. `dismiss` takes any one word as a name.
 - The clock runs while a hint is worked out. If the turn or the game ends meanwhile, the hint is refused as a move would be then.
 - Players who tie for the largest crystal share the win.

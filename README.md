@@ -104,13 +104,15 @@ On your turn, in any game, `hint` shows the three moves that are worth most to y
 Only you read it. It doesn't use your turn or stop your clock, and you may ask again.
 
 ## How much load it takes
-Two things are promised within a second: a computer player moves within one, and no turn outlasts its time by more than one. There's no limit on computer players or hints, so enough of either can break both promises.
+Three things are promised within a second: a computer player moves within one, a hint is answered within one, and no turn outlasts its time by more than one. There's no limit on computer players or hints, so enough of either can break all three promises.
 
-On four cores, they were measured to hold up to:
+On four cores, they were measured to hold with both of these at once, and an address for each person:
 - **400 rooms** of one person and three hard computer players, all playing without pause
 - **100 people** sending `hint` without pause
 
-The slowest computer move took 0.7 seconds, even with both loads at once, and no turn ended more than 0.6 seconds late. At 1,000 such rooms, or 500 such people, some runs kept the promises and others took 2 seconds. A slower or busier machine takes less load.
+In ten runs of 10 to 20 seconds, the slowest computer move of a run took 0.3 to 0.9 seconds, and usually 0.5 or less. No hint took over 0.5 seconds, and no turn ended more than 0.5 late. It's much the same with everyone on one address. At 1,000 such rooms, a move took up to 2.1 seconds. A slower or busier machine takes less load. To measure yours:
+
+    stet build && PROGRAM=tmp/main PORT=9000 stet run slow/load.stet
 
 ## What's proved
 The proofs cover the rules of the game. They leave out three jobs, which are only tested: reading what you type, working out the percentages, and printing what happened.
@@ -176,7 +178,7 @@ These go by the time that the game is told. It's only tested that this is the ri
 - That a turn ends within a second of its deadline whatever players do, that it ends just once when a move, a leaving and the clock come together, and that a shutdown stops the clocks.
 - Rooms, the seats in a room's later games, the seconds that a player is told, what follows a second miss, and who hears what. Random play is compared with a plain model of those.
 - Worth, ties and hard's choice, which are compared with a plain model, and that easy's choices are equally likely. Neither is handed more than the dish and its seat, and a release is drawn only after the move is chosen.
-- Seating and dismissing computer players, and that none moves in a shutdown. A script times their moves on the built server, in 20 rooms and beside a flood of hints.
+- Seating and dismissing computer players, and that none moves in a shutdown. A script times their moves on the built server, in 20 rooms and beside a flood of hints. It then times moves, hints and turns in 100 rooms, beside 100 people sending `hint`, with an address for each person.
 - That no command needs more than a connection's share of memory, among 20,000 rooms.
 - Disconnections, the idle limit, shutdowns, stalled clients and players who act at once. A script plays 50 games at a time on the built server, beside a client that has stopped reading, and lets the real clock end 50 more.
 
@@ -188,5 +190,6 @@ These go by the time that the game is told. It's only tested that this is the ri
 | particles, forecast, banded | The random walk, its odds, and the solver for those |
 | game | Turns and the result |
 | strategy | What moves are worth, and which a computer player makes |
+| thinking | The line in which hints and computer players wait to be worked out |
 | picture, narration, protocol | What players read and type |
 | lobby, talk, timekeeper, bots, main | Rooms, connections, the tasks that keep time and move computer players, and startup |

@@ -1,15 +1,18 @@
 // Makes the computer players' moves, without waiting for anyone to type.
-import cores
 import shared_state
 import tasks
 import server/listener
 import ./lobby { Shared }
 import ./protocol { Name }
 import ./strategy
+import ./thinking
 import ./timekeeper
 
 const pause = 50ms  // before each round of moves, since finding them takes a look at every room
-const max_thinking = 64  // at one time. The others wait for these.
+
+// How many can be in line to think at one time. Each person who wants a hint has a place there too,
+// so a smaller number gives the computer players a smaller share.
+const max_thinking = 256
 
 pub fn run() {
   while lobby.bot_awaited.wait_until(() => not waiting_rooms().is_empty()) {
@@ -31,7 +34,7 @@ fn waiting_rooms() -> List<Name> {
 fn take_turn(room: Name) {
   turn = shared_state.read(Shared, state => state.bot_turn(room)) else return
   dice = lobby.fresh_rng()
-  move = cores.compute(() => {
+  move = thinking.in_turn(() => {
     var rng = copy dice
     strategy.choose(turn.level, turn.position, edit rng)
   }) else return  // This task was canceled.

@@ -8,6 +8,7 @@ import server/listener
 import ./bots
 import ./lobby { Shared }
 import ./talk
+import ./thinking { Thinkers }
 import ./timekeeper
 
 type TurnSeconds = Int where 1 <= it <= 3600
@@ -20,7 +21,7 @@ data Options is cli.Cli {
 // The exit code is 2 for a bad option, and 1 for any other failure.
 fn main() {
   Options { listen: address, turn_seconds } = cli.read<Options>("copper")
-  with Shared = lobby.new(1s * turn_seconds) {
+  with Shared = lobby.new(1s * turn_seconds), Thinkers = thinking.new() {
     has_listened = listener.serve(
       address.host,
       address.port,

@@ -1014,6 +1014,26 @@ test "however the last person goes on a computer player's turn, the room is gone
   })
 }
 
+test "in a rush for hints, those who hang up keep nobody from a hint or a computer's move"
+    with scenarios {
+  with_server(() => {
+    count = 24
+    for i in 0..count { _ = send("p{i}", "join r{i} ann\nbot easy\nstart\n") }
+    simulate(only: [], () => tasks.each_index(count, i => {
+      match i % 6 {
+        0 => expect send("p{i}", "hint\n").starts_with(opening_hint)
+        1 => expect send_and_await_bots("p{i}", "inlet 1\n").contains("\neasy1 adds a cell")
+        else => {
+          type_in("p{i}", "hint\n")
+          close("p{i}")
+        }
+      }
+    }))
+
+    expect send("p0", "hint\n").starts_with(opening_hint)
+  })
+}
+
 // ## Connections
 
 test "a blank, mistyped or overlong line leaves the connection open" with scenarios {

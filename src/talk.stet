@@ -1,5 +1,4 @@
 // Handles one connection: it runs each line as a command, and sends whatever is in its outbox.
-import cores
 import net
 import shared_state
 import tasks
@@ -9,6 +8,7 @@ import ./game
 import ./lobby { ClientId, Shared }
 import ./protocol { Command }
 import ./strategy { Advice, Position }
+import ./thinking
 import ./timekeeper
 
 const max_line_size = 256
@@ -88,7 +88,9 @@ fn run_line(edit connection: listener.Connection, id: ClientId, line: [u8]) {
   while try_command(id, command, advice) is some(position) {
     // In a burst of hints, the connection would otherwise hold its news back for seconds.
     connection.flush()
-    advice = cores.compute(() => strategy.advise(position)) else return  // This task was canceled.
+
+    // This task was canceled.
+    advice = thinking.in_turn(() => strategy.advise(position)) else return
   }
 }
 
