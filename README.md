@@ -143,6 +143,7 @@ The proofs cover the rules of the game. They leave out three jobs, which are onl
 
 **Leaving**
 - When a turn ends, each leaver's crystal turns to glass, whole, unless an open inlet would then be cut off. No other crystal does.
+- The crystals that a turn reports as staying are exactly the leavers' that are still there, and an open inlet needs each. A leaving reports none if it's on another player's turn or ends the game.
 - Your leaving doesn't change the dish partway through another player's turn. If it ends the game, it doesn't change the dish at all.
 - A crystal that has turned to glass has no chance in any later release, catches nothing and never has a cell again.
 - Every room, and so every game, has a person in it.
@@ -162,6 +163,7 @@ These go by the time that the game is told. It's only tested that this is the ri
 - The server moves for a computer player only on that player's turn. It's only tested that each such turn does get its move, and that a move chosen for an earlier dish is dropped.
 - You get a hint only on your own turn, for your crystal and the dish as it stands. Asking changes no room, game or deadline.
 - A hinted move is legal, and its chance comes from the very forecast that the turn has if you make it. It's only tested that the hint takes your own chance from that forecast, and that its three moves are the best.
+- If you make a hinted move, every particle that was counted for it does enter, however they fall. It's only tested that the count is no lower than it has to be, and that worth is worked out from it.
 
 **A connection**
 - While the server waits for you to type, even partway through a line, news from your room can interrupt the wait. That the news then reaches you is only tested.
@@ -177,7 +179,8 @@ These go by the time that the game is told. It's only tested that this is the ri
 - Reading commands, and printing. Random maps are read back and compared with their dish and forecast.
 - That a turn ends within a second of its deadline whatever players do, that it ends just once when a move, a leaving and the clock come together, and that a shutdown stops the clocks.
 - Rooms, the seats in a room's later games, the seconds that a player is told, what follows a second miss, and who hears what. Random play is compared with a plain model of those.
-- Worth, ties and hard's choice, which are compared with a plain model, and that easy's choices are equally likely. Neither is handed more than the dish and its seat, and a release is drawn only after the move is chosen.
+- Worth, ties and hard's choice, which are compared with a plain model. The particles that a worth counts are also compared with a search of every way that they could fall.
+- That easy's choices are equally likely. Neither easy nor hard is handed more than the dish and its seat, and a release is drawn only after the move is chosen.
 - Seating and dismissing computer players, and that none moves in a shutdown. A script times their moves on the built server, in 20 rooms and beside a flood of hints. It then times moves, hints and turns in 100 rooms, beside 100 people sending `hint`, with an address for each person.
 - That no command needs more than a connection's share of memory, among 20,000 rooms.
 - Disconnections, the idle limit, shutdowns, stalled clients and players who act at once. A script plays 50 games at a time on the built server, beside a client that has stopped reading, and lets the real clock end 50 more.

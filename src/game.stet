@@ -255,6 +255,11 @@ pub fn Game.play(edit self, seat: Seat, move: Move, now: MonotonicTime, edit rng
     identical(result.prospects, preview(old @dish, seat, move).prospects)
   }
 
+  // **Every particle that the preview counted does enter.**
+  claim if succeeds {
+    result.catches.size >= preview(old @dish, seat, move).fewest_particles
+  }
+
   // It shows no chance for just the crystals that those particles can't reach.
   claim if succeeds {
     result.prospects.size == @players.size and every other in 0..result.prospects.size {
@@ -437,6 +442,10 @@ fn Game.turn_leavers_to_glass(edit self) -> Glassing {
   for seat in 0..@players.size {
     invariant every earlier in 0..seat {
       if @players[earlier].has_left and @dish.has_crystal(earlier) { @dish.needs(earlier) }
+    }
+
+    invariant every each: Seat {
+      stayed.has(each) == (each < seat and @players[each].has_left and @dish.has_crystal(each))
     }
 
     if not @players[seat].has_left or not @dish.has_crystal(seat) { continue }

@@ -148,26 +148,67 @@ pub spec fn is_release(before: Dish, entry: Entry, catches: [Catch]) -> Bool {
     })
 }
 
+// How many cells a crystal would have to grow to cover this spot, up to three.
+pub spec fn gap(dish: Dish, spot: Spot) -> Int {
+  if dish.cells[spot] is not :empty { return 0 }
+  if not is_adrift(dish, spot) { return 1 }
+  if any next: Spot {
+    touches(spot, next) and dish.cells[next] is :empty and not is_adrift(dish, next)
+  } {
+    return 2
+  }
+
+  3
+}
+
+// The gaps of the entry's inlets, from the first to this one.
+pub spec fn total_gap(dish: Dish, entry: Entry, last: Int) -> Int {
+  if not (1 <= last <= inlet_count) { return 0 }
+  total_gap(dish, entry, last - 1)
+    + if lets_in(dish, entry, last) { gap(dish, spot_of(last)) } else { 0 }
+}
+
 // A release has at least this many particles, however they fall. Inlets are too far apart for the
 // same ones to help cover two.
 pub fn fewest_in_release(dish: Dish, entry: Entry) -> Int {
-  min(per_release, open_inlets(dish, entry).sum(inlet => fewest_through(dish, inlet)))
+  claim result == min(per_release, total_gap(dish, entry, inlet_count))
+
+  var total = 0
+  for inlet in 1..inlet_count + 1 {
+    invariant total == total_gap(dish, entry, inlet - 1)
+
+    if lets_in(dish, entry, inlet) { total += fewest_through(dish, inlet) }
+  }
+
+  min(per_release, total)
 }
 
 // One particle covers an inlet that's beside a crystal, and two may if it's a step further away.
 fn fewest_through(dish: Dish, inlet: Inlet) -> Int {
+  claim if dish.cells[spot_of(inlet)] is :empty { result == gap(dish, spot_of(inlet)) }
+
   if is_beside_crystal(dish, spot_of(inlet)) { return 1 }
-  if steps_from(dish, spot_of(inlet)).any(next => is_beside_crystal(dish, next)) { return 2 }
+  for next in steps_from(dish, spot_of(inlet)) {
+    if is_beside_crystal(dish, next) { return 2 }
+  }
+
   per_release
 }
 
-fn is_beside_crystal(dish: Dish, spot: Spot) -> Bool { not tips_around(dish, spot).is_empty() }
+fn is_beside_crystal(dish: Dish, spot: Spot) -> Bool {
+  claim if dish.cells[spot] is :empty { result == not is_adrift(dish, spot) }
+
+  not tips_around(dish, spot).is_empty()
+}
 
 // Lets particles in one at a time, so each meets what the earlier ones built. It stops early if
 // they cover the last inlet that it may use.
 pub fn release(edit dish: Dish, entry: Entry, edit rng: Rng) -> List<Catch> {
   // **A crystal that particles can't reach catches none,** for the whole of the release.
   claim every caught in result { can_reach(old dish, entry, caught.owner) }
+
+  // **However they fall, it has as many particles as were counted on.**
+  claim result.size >= fewest_in_release(old dish, entry)
 
   // Each particle adds one cell to the crystal that caught it, and nothing else changes.
   claim every seat: Seat {
@@ -183,6 +224,8 @@ pub fn release(edit dish: Dish, entry: Entry, edit rng: Rng) -> List<Catch> {
   while catches.size < per_release {
     invariant catches.size <= per_release and dish.keeps_all_of(old dish)
     invariant dish.cells == with_catches(old dish.cells, catches)
+    invariant catches.size + total_gap(dish, entry, inlet_count)
+      >= total_gap(old dish, entry, inlet_count)
     invariant every seat: Seat {
       if can_reach(dish, entry, seat) { can_reach(old dish, entry, seat) }
     }
@@ -197,6 +240,7 @@ pub fn release(edit dish: Dish, entry: Entry, edit rng: Rng) -> List<Catch> {
     spec before = dish
     dish.grow(caught.owner, caught.spot) catch _ { panic("a particle stops beside its crystal") }
     proof growth_opens_no_way(before, dish, entry, caught.owner, caught.spot)
+    proof growth_takes_one_step(before, dish, entry, caught.owner, caught.spot, inlet_count)
     catches.push(caught)
   }
 
@@ -273,4 +317,56 @@ proof fn growth_opens_no_way(before: Dish, after: Dish, entry: Entry, owner: Sea
   }
 
   paths.still_leads(adrift(after), adrift(before))
+}
+
+spec fn is_within_two(a: Spot, b: Spot) -> Bool {
+  opaque
+  (a % grid.side - b % grid.side).abs() + (a / grid.side - b / grid.side).abs() <= 2
+}
+
+// A new cell narrows one inlet's gap at most, and only by one.
+proof fn growth_takes_one_step(
+  before: Dish,
+  after: Dish,
+  entry: Entry,
+  owner: Seat,
+  grown: Spot,
+  last: Int,
+) {
+  require before.cells[grown] is :empty, not is_adrift(before, grown)
+  require after.cells == before.cells.with_item_at(grown, Cell.crystal(owner))
+
+  spec lost = total_gap(before, entry, last) - total_gap(after, entry, last)
+  claim lost <= 0
+    or (lost == 1 and any inlet: Inlet { inlet <= last and is_within_two(spot_of(inlet), grown) })
+
+  if not (1 <= last <= inlet_count) { return }
+  growth_takes_one_step(before, after, entry, owner, grown, last - 1)
+  narrows_only_nearby(before, after, owner, grown, spot_of(last))
+  prove every inlet: Inlet {
+    if inlet < last {
+      not (is_within_two(spot_of(inlet), grown) and is_within_two(spot_of(last), grown))
+    }
+  } by {
+    inlets_are_far_apart(inlet, last, grown)
+  }
+}
+
+proof fn inlets_are_far_apart(a: Inlet, b: Inlet, spot: Spot) {
+  claim if is_within_two(spot_of(a), spot) and is_within_two(spot_of(b), spot) { a == b }
+}
+
+proof fn two_steps_are_near(a: Spot, b: Spot) {
+  claim if a == b or touches(a, b) { is_within_two(a, b) }
+  claim every between: Spot {
+    if touches(a, between) and touches(between, b) { is_within_two(a, b) }
+  }
+}
+
+proof fn narrows_only_nearby(before: Dish, after: Dish, owner: Seat, grown: Spot, spot: Spot) {
+  require before.cells[grown] is :empty, not is_adrift(before, grown)
+  require after.cells == before.cells.with_item_at(grown, Cell.crystal(owner))
+  claim gap(before, spot) - gap(after, spot) <= if is_within_two(spot, grown) { 1 } else { 0 }
+
+  two_steps_are_near(spot, grown)
 }
