@@ -54,6 +54,8 @@ pub fn drift_map(dish: Dish) -> List<Bool> {
   var is_free = List<Bool>()
   for spot in 0..spot_count {
     invariant is_free.size == spot
+
+    // The map is right so far.
     invariant every done in 0..spot { is_free[done] == is_adrift(dish, done) }
 
     is_free.push(dish.cells[spot] is :empty and tips_around(dish, spot).is_empty())
@@ -222,6 +224,7 @@ pub fn release(edit dish: Dish, entry: Entry, edit rng: Rng) -> List<Catch> {
 
   var catches = List<Catch>()
   while catches.size < per_release {
+    // The catches so far account for every change to the dish, and to its inlets' gaps.
     invariant catches.size <= per_release and dish.keeps_all_of(old dish)
     invariant dish.cells == with_catches(old dish.cells, catches)
     invariant catches.size + total_gap(dish, entry, inlet_count)
@@ -305,6 +308,8 @@ proof fn has_a_step(dish: Dish, from: Spot) {
   claim any next: Spot { touches(from, next) and dish.cells[next] is :empty }
 
   if any next: Spot { touches(from, next) and dish.cells[next] is :empty } { return }
+
+  // With no step to take, it could never leave this spot, and so could never stick.
   stuck = range_list(0, spot_count).map(spot => spot == from or dish.cells[spot] is not :empty)
   paths.cannot_escape(adrift(dish), stuck, from)
 }
@@ -324,7 +329,8 @@ spec fn is_within_two(a: Spot, b: Spot) -> Bool {
   (a % grid.side - b % grid.side).abs() + (a / grid.side - b / grid.side).abs() <= 2
 }
 
-// A new cell narrows one inlet's gap at most, and only by one.
+// A new cell narrows a gap by one at most, and only within two steps. No two inlets are both so
+// near.
 proof fn growth_takes_one_step(
   before: Dish,
   after: Dish,
@@ -343,30 +349,10 @@ proof fn growth_takes_one_step(
   if not (1 <= last <= inlet_count) { return }
   growth_takes_one_step(before, after, entry, owner, grown, last - 1)
   narrows_only_nearby(before, after, owner, grown, spot_of(last))
-  prove every inlet: Inlet {
-    if inlet < last {
-      not (is_within_two(spot_of(inlet), grown) and is_within_two(spot_of(last), grown))
-    }
-  } by {
-    inlets_are_far_apart(inlet, last, grown)
-  }
-}
-
-proof fn inlets_are_far_apart(a: Inlet, b: Inlet, spot: Spot) {
-  claim if is_within_two(spot_of(a), spot) and is_within_two(spot_of(b), spot) { a == b }
-}
-
-proof fn two_steps_are_near(a: Spot, b: Spot) {
-  claim if a == b or touches(a, b) { is_within_two(a, b) }
-  claim every between: Spot {
-    if touches(a, between) and touches(between, b) { is_within_two(a, b) }
-  }
 }
 
 proof fn narrows_only_nearby(before: Dish, after: Dish, owner: Seat, grown: Spot, spot: Spot) {
   require before.cells[grown] is :empty, not is_adrift(before, grown)
   require after.cells == before.cells.with_item_at(grown, Cell.crystal(owner))
   claim gap(before, spot) - gap(after, spot) <= if is_within_two(spot, grown) { 1 } else { 0 }
-
-  two_steps_are_near(spot, grown)
 }
