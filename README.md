@@ -27,7 +27,7 @@ To play alone, type:
     start
 
 ## Play it
-A game has 24 turns. On yours, you make one move:
+A game has 24 turns, and players who tie for the largest crystal share the win. On your turn, you make one move:
 
 | Move | What it does |
 |-|-|
@@ -74,7 +74,7 @@ If you run out of time on two of your own turns in a row, it's as if you had typ
 ### Leaving
 If you leave a game that goes on without you, your crystal turns to glass, whether you type `leave` or `quit`, disconnect or run out of time twice. Each of its cells, the seed too, is then like a baffle's: it's drawn as `#` and catches nothing, particles go around it, and nobody can grow or set a baffle there. An inlet that it covered stays closed. Your turns pass with no release.
 
-The room reads "ann's crystal turns to glass." when the turn that's under way ends. That's at once if the turn was yours. Another player's turn has its release first, so the chances and hints that they were shown stay true. A leaving that ends the game changes nothing in the dish, and brings no news of any crystal.
+The room reads "ann's crystal turns to glass." when the turn that's under way ends. That's at once if the turn was yours, and goes for a game's last turn too. Another player's turn has its release first, so the chances and hints that they were shown stay true. A leaving that ends the game changes nothing in the dish, even if an earlier leaver's crystal has yet to turn to glass, and brings no news of any crystal.
 
 There's one exception, since no particle may be trapped. While an open inlet leads to no other crystal, yours stays and goes on catching particles, and that inlet stays open. The room reads "ann's crystal stays, since an open inlet leads to no other." each time that it would have turned to glass. That's at the end of each turn that's played, missed or left, but not one that's passed over. It turns to glass at the end of the first turn after which no open inlet needs it.
 
