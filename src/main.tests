@@ -134,6 +134,21 @@ test "a game needs a room and two players, and can't be joined once it starts" w
   })
 }
 
+test "looking, asking for a hint and moving each need a room, and a game in it" with scenarios {
+  with_server(() => {
+    lines = ["look", "look 3", "hint", "grow f10", "baffle c4", "inlet 3"]
+    _ = receive("ann")
+    for line in lines {
+      expect send("ann", "{line}\n") == "Refused: Join a room first: join ROOM NAME\n"
+    }
+
+    gather("lab", ["ann"])
+    for line in lines {
+      expect send("ann", "{line}\n") == "Refused: No game is under way. Type start to begin one.\n"
+    }
+  })
+}
+
 test "everyone sees the forecast before the release, and the new dish after it" with scenarios {
   with_server(() => {
     begin_game("lab", ["ann", "bob"])
@@ -163,6 +178,16 @@ test "a player can look at any open inlet's chances, without using a turn" with 
   })
 }
 
+test "a player can look at an inlet's chances on another's turn" with scenarios {
+  with_server(() => {
+    begin_game("lab", ["ann", "bob"])
+    lines = send("bob", "look 3\n").lines()
+    expect lines[1] == "Turn 1 of 24. The chances from inlet 3 are:"
+    expect lines[2..22] == send("ann", "look 3\n").lines()[2..22]
+    expect lines[22..] == ["Waiting for ann."]
+  })
+}
+
 test "a player who leaves a game can't come back to it" with scenarios {
   with_server(() => {
     begin_game("lab", ["ann", "bob", "cy"])
@@ -185,6 +210,20 @@ test "a refused move is told only to its player, who keeps the turn" with scenar
       == "Refused: That baffle would cut an inlet off from every crystal.\n"
     expect receive("ann") == ""
     expect send("bob", "baffle c4\n").starts_with("\nbob sets a baffle at c4.\n")
+  })
+}
+
+test "a move out of turn is refused for that, whatever else is wrong with it" with scenarios {
+  with_server(() => {
+    begin_game("lab", ["ann", "bob"])
+    for (move, reason) in [
+      ("baffle c4 c7", "A baffle is 1 to 3 spots in one row or column."),
+      ("baffle c4 d5", "A baffle is 1 to 3 spots in one row or column."),
+      ("grow a1", "That's outside the dish."),
+    ] {
+      expect send("ann", "{move}\n") == "Refused: {reason}\n"
+      expect send("bob", "{move}\n") == "Refused: It isn't your turn.\n"
+    }
   })
 }
 
@@ -1043,6 +1082,19 @@ test "a blank, mistyped or overlong line leaves the connection open" with scenar
     expect send("ann", "hello\n").starts_with("Refused: That isn't a command.")
     expect send("ann", "{"x".repeat(5000)}\njoin lab ann\n")
       == "Refused: That line is too long.\nRefused: You're already in a room.\n"
+  })
+}
+
+test "a mistyped spot, inlet or name is refused for that, whoever sends it" with scenarios {
+  with_server(() => {
+    begin_game("lab", ["ann", "bob"])
+    _ = receive("outsider")
+    for sender in ["ann", "bob", "outsider"] {
+      expect send(sender, "grow t1\n") == "Refused: A spot is a column and a row, from a1 to s19.\n"
+      expect send(sender, "inlet 0\n") == "Refused: An inlet is a number from 1 to 8.\n"
+      expect send(sender, "join lab abcdefghijklm\n")
+        == "Refused: A name is 1 to 12 letters or digits.\n"
+    }
   })
 }
 
