@@ -4,6 +4,14 @@ import ./samples { as_glass, grow_along, has_trap, new_game, outset, spot, spots
 
 const names: List<Text> = ["ann", "bob", "cy", "di"]
 
+// Lets other modules' tests take up a game part of the way through.
+pub fn game_in(take board: Dish, turn: Size = 0) -> Game {
+  var game = new_game(names[..board.seeds.size])
+  game.dish = board
+  game.turn = turn
+  game
+}
+
 fn Game.choose_an_inlet(edit self, edit rng: Rng) {
   seat = @to_move() else panic("the game is over")
   _ = @play(seat, :inlet(particles.open_inlets(@dish, :any_inlet)[0]), outset, edit rng)

@@ -94,6 +94,35 @@ test "advice from an earlier turn, or for another seat, isn't given as a hint" {
   expect state.hint(ids[0], strategy.advise(Position { dish: board, seat: 0 })) succeeds
 }
 
+test "covering the last inlet ends the game, and a leaver's crystal still turns to glass" {
+  var state = empty_lobby(), tx = Tx.for_test(), board = dish.Dish.new(3)
+  ids = List.filled_by(3, _ => state.connect())
+  for who, name in ["ann", "bob", "cy"] { state.run(edit tx, ids[who], :join("lab", name)) }
+
+  // Only inlet 6 is open, and ann has b13.
+  samples.grow_along(edit board, 0, "i7 h7 g7 g6 g5 g4 g3 g2 g1 f7 e7 d7 c7 b7 a7")
+  samples.grow_along(edit board, 0, "d8 d9 d10 d11 d12 d13 c13 b13")
+  samples.grow_along(edit board, 1, "m11 m10 m9 m8 m7 m6 m5 m4 m3 m2 m1 n7 o7 p7 q7 r7 s7")
+  samples.grow_along(edit board, 1, "m13 m14 m15 m16 m17 m18 m19 n13 o13 p13 q13 r13 s13")
+  samples.grow_along(edit board, 1, "l19 k19 j19 i19 h19 g19")
+  expect particles.open_inlets(board, :any_inlet) == [6]
+  state.rooms.at_to_edit("lab").game = game.game_in(board)
+
+  state.run(edit tx, ids[2], :leave)
+  for id in ids { _ = state.take_outbox(id) }
+  state.run(edit tx, ids[0], :play(:grow(samples.spot("a13"))))
+  for id in ids[..2] {
+    (news, ending) = state.take_outbox(id).text.cut_text("\nThe final dish:\n")
+    expect news.lines() == [
+      "",
+      "ann adds a cell at a13.",
+      "That covers the last inlet.",
+      "cy's crystal turns to glass.",
+    ]
+    expect ending?.contains("c: cy (left), 0 cells") == true
+  }
+}
+
 test "an outbox that overflows ends with a goodbye, and grows no further" {
   var state = empty_lobby(), tx = Tx.for_test()
   id = state.connect()

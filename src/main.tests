@@ -542,6 +542,40 @@ test "a move is accepted right up to the deadline, and refused from then on" (ma
   })
 }
 
+// How long to wait before a turn begins, in ms, so that its deadline falls anywhere between two of
+// the timekeeper's ticks.
+const tick_phases = [0, 10, 20, 30, 40, 50, 60, 70, 80, 90]
+
+test "a disconnection just after the deadline comes after the missed turn" with scenarios {
+  with_turn_seconds(2, () => {
+    wait(1ms * each(tick_phases))
+    began = start_clock(["ann", "bob", "cy"])
+    _ = receive("bob")
+    wait_until(began + 2002)
+    close("ann")
+
+    (missed, left) = receive("bob").cut_text("ann leaves.\n")
+    expect missed.starts_with("\nann runs out of time.\n") and missed.count("A particle from") == 3
+    expect missed.contains("\nTurn 2 of 24.")
+    expect left?.starts_with("\nTurn 2 of 24.") == true
+    expect send("bob", "inlet 1\n").contains(".\n{glass_news}\nTurn 3 of 24.")
+  })
+}
+
+test "the turn after a computer player's has its full time" with scenarios {
+  with_turn_seconds(2, () => {
+    _ = send("ann", "join lab ann\nbot hard\nstart\n")
+    wait(1ms * each(tick_phases))
+    type_in("ann", "inlet 1\n")
+    _ = read_until("ann", "\nhard1 ")
+    moved_at = scenarios.now() - 100  // A read ends that long after the last text that it gets.
+
+    wait_until(moved_at + 1980)
+    reply = send("ann", "inlet 5\n")
+    expect reply.starts_with("\nann chooses inlet 5.\n") and not reply.contains("runs out")
+  })
+}
+
 test "a late move counts for the turn that's under way when it's read" with scenarios {
   with_turn_seconds(1, () => {
     is_against_bot = each(true, false)
@@ -761,8 +795,8 @@ test "a leaving that ends the game changes nothing in the dish" with scenarios {
 
 const stay_news = "ann's crystal stays, since an open inlet leads to no other.\n"
 
-// Plays six turns, after which inlet 1 leads only to ann. Then she leaves on her turn.
-fn leave_a_needed_crystal() {
+// Plays six turns among ann, bob and cy, after which inlet 1 leads only to ann.
+fn lead_inlet_1_to_ann() {
   players = ["ann", "bob", "cy"]
   begin_game("lab", players)
   moves = [
@@ -772,9 +806,13 @@ fn leave_a_needed_crystal() {
     expect not send(players[turn % 3], "{move}\n").contains("Refused")
     for player in players { _ = receive(player) }
   }
+}
 
+// Ann leaves on her turn, while inlet 1 leads only to her.
+fn leave_a_needed_crystal() {
+  lead_inlet_1_to_ann()
   expect send("ann", "leave\n") == "You leave lab.\n"
-  for player in players[1..] {
+  for player in ["bob", "cy"] {
     expect receive(player).starts_with("ann leaves.\n{stay_news}\nTurn 8 of 24.")
   }
 }
@@ -821,6 +859,32 @@ test "a missed turn says why a leaver's crystal stays, and one that's passed ove
     news = receive("bob")
     expect news.starts_with("\ncy runs out of time.\n") and news.count(stay_news) == 1
     expect news.contains(".\n{stay_news}\nTurn 11 of 24.")
+  })
+}
+
+test "a covered inlet can't be looked at or chosen, even once the crystal on it is glass"
+    with scenarios {
+  with_server(() => {
+    players = ["ann", "bob", "cy"]
+    refusal = "Refused: A crystal has covered that inlet.\n"
+    lead_inlet_1_to_ann()
+    var turn = 6, news = ""
+    while not news.contains("sticks to ann at m1, and covers the inlet.") {
+      news = send(players[turn % 3], "inlet 1\n")
+      expect not news.contains("Refused")
+      for player in players { _ = receive(player) }
+      turn += 1
+    }
+
+    for player in players { expect send(player, "look 1\n") == refusal }
+    expect send(players[turn % 3], "inlet 1\n") == refusal
+
+    _ = send("ann", "leave\n")
+    if turn % 3 != 0 { _ = send(players[turn % 3], "inlet 5\n") }
+    for player in players[1..] {
+      expect marked('#', send(player, "look\n")).has("m1")
+      expect send(player, "look 1\n") == refusal
+    }
   })
 }
 
