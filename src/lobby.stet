@@ -179,13 +179,13 @@ fn Room.admit(edit self, take newcomer: Member) {
 fn Lobby.announce_arrival(edit self, edit tx: Tx, room_name: Name, name: Name) {
   room = @rooms.at(room_name)
   news = "{name} joins {room_name}. Here now: {room.roster()}.\n"
-  advice = if room.members.size < 2 {
+  next_step = if room.members.size < 2 {
     "Wait for another player.\n"
   } else {
     "Type start to begin.\n"
   }
 
-  @tell_room(edit tx, room_name, news + advice)
+  @tell_room(edit tx, room_name, news + next_step)
 }
 
 // The client leaves its room, and stays connected.
@@ -202,7 +202,7 @@ fn Lobby.leave(edit self, edit tx: Tx, id: ClientId) {
   if people == 1 { return @rooms.remove(room_name) }
 
   edit room = @rooms.at_to_edit(room_name)
-  member = room.members.remove(room.position_of(id))
+  member = room.members.remove(room.index_of(id))
   var news = "{member.name} leaves.\n"
   if edit room.game is some(running) {
     glassing = running.leave(seat_of(running, member), @now)
@@ -210,7 +210,7 @@ fn Lobby.leave(edit self, edit tx: Tx, id: ClientId) {
   }
 
   @tell_room(edit tx, room_name, news)
-  @show_position(edit tx, room_name)
+  @after_game_change(edit tx, room_name)
 }
 
 // ## Games
@@ -227,7 +227,7 @@ fn Lobby.start(edit self, edit tx: Tx, room_name: Name) {
   news = "The game begins. The order of play is {room.roster()}.\n"
   room.members.push(room.members.remove(0))  // Someone else goes first next time.
   @tell_room(edit tx, room_name, news)
-  @show_position(edit tx, room_name)
+  @after_game_change(edit tx, room_name)
 }
 
 fn Lobby.look(self, id: ClientId, entry: Entry) -> Text {
@@ -235,8 +235,8 @@ fn Lobby.look(self, id: ClientId, entry: Entry) -> Text {
   running = room.game else fail Refusal.no_game
   if entry is :only(inlet) { game.check_open(running.dish, inlet) }
 
-  seat = seat_of(running, room.members[room.position_of(id)])
-  narration.position(running, entry) + narration.prompt(running, seat, @now)
+  seat = seat_of(running, room.members[room.index_of(id)])
+  narration.current_map(running, entry) + narration.prompt(running, seat, @now)
 }
 
 fn Lobby.hint(self, id: ClientId, advice: Advice?) -> Text {
@@ -245,7 +245,7 @@ fn Lobby.hint(self, id: ClientId, advice: Advice?) -> Text {
 
   room = @rooms.at(@room_of(id))
   running = room.game else fail Refusal.no_game
-  seat = seat_of(running, room.members[room.position_of(id)])
+  seat = seat_of(running, room.members[room.index_of(id)])
   running.check_turn(seat, @now)
 
   position = Position { dish: running.dish, seat }
@@ -288,7 +288,7 @@ fn Lobby.play(edit self, edit tx: Tx, id: ClientId, move: Move) {
 
   room_name = @room_of(id)
   edit room = @rooms.at_to_edit(room_name)
-  member = room.members[room.position_of(id)]
+  member = room.members[room.index_of(id)]
   edit running = room.game else fail Refusal.no_game
   seat = seat_of(running, member)
 
@@ -296,25 +296,29 @@ fn Lobby.play(edit self, edit tx: Tx, id: ClientId, move: Move) {
   report = running.play(seat, move, @now, edit rng)
   news = narration.turn(running, seat, move, report)
   @tell_room(edit tx, room_name, news)
-  @show_position(edit tx, room_name)
+  @after_game_change(edit tx, room_name)
 }
 
 // Each release gets a fresh seed, so watching earlier ones doesn't help to predict it.
 pub fn fresh_rng() -> random.Rng { random.new(Random.bytes(8).load_le64(0)) }
 
-// Tells each player where the game stands, and clears it away if it's over.
-fn Lobby.show_position(edit self, edit tx: Tx, room_name: Name) {
+// All that has to follow a game's start, a turn or a leaving: the room is shown the map, a computer
+// player is woken for its turn, and a game that's over is cleared away.
+fn Lobby.after_game_change(edit self, edit tx: Tx, room_name: Name) {
   room = copy @rooms.at(room_name)
   running = room.game else return
-  position = narration.position(running, :any_inlet)
-  for member in room.members {
-    id = member.client() else continue
-    prompt = narration.prompt(running, seat_of(running, member), @now)
-    @tell(edit tx, id, position + prompt)
-  }
-
+  @show_map(edit tx, room.members, running)
   if running.level_to_move() is not none { tx.wake_all(bot_awaited) }
   if running.ending() is not none { @rooms.at_to_edit(room_name).game = none }
+}
+
+// Each person gets the map, and a prompt of their own.
+fn Lobby.show_map(edit self, edit tx: Tx, members: [Member], running: Game) {
+  map = narration.current_map(running, :any_inlet)
+  for member in members {
+    id = member.client() else continue
+    @tell(edit tx, id, map + narration.prompt(running, seat_of(running, member), @now))
+  }
 }
 
 fn seat_of(running: Game, member: Member) -> Seat {
@@ -322,7 +326,7 @@ fn seat_of(running: Game, member: Member) -> Seat {
     else panic("nobody joins a room during its game")
 }
 
-fn Room.position_of(self, id: ClientId) -> Size {
+fn Room.index_of(self, id: ClientId) -> Size {
   @members.find_where(member => member.client() == id)
     else panic("a client is a member of its room")
 }
@@ -405,7 +409,7 @@ pub fn Lobby.play_bot(edit self, edit tx: Tx, room_name: Name, turn: BotTurn, mo
   report = running.play(seat, move, @now, edit rng) catch _ { panic("a chosen move is legal") }
   news = narration.turn(running, seat, move, report)
   @tell_room(edit tx, room_name, news)
-  @show_position(edit tx, room_name)
+  @after_game_change(edit tx, room_name)
 }
 
 // ## Clocks
@@ -466,5 +470,5 @@ pub fn Lobby.end_overdue_turn(edit self, edit tx: Tx, room_name: Name) {
   report = running.miss_turn(seat, @now, edit rng)
   news = narration.turn(running, seat, none, report)
   @tell_room(edit tx, room_name, news)
-  @show_position(edit tx, room_name)
+  @after_game_change(edit tx, room_name)
 }

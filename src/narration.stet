@@ -62,7 +62,7 @@ fn describe_entry(entry: Entry) -> Text {
 }
 
 // The dish as it stands, for players to plan by.
-pub fn position(game: Game, entry: Entry) -> Text {
+pub fn current_map(game: Game, entry: Entry) -> Text {
   claim before picture.draw(board, _, prospects) {
     identical(board, game.dish) and identical(prospects, forecast(game.dish, entry))
   }
