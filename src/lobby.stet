@@ -230,12 +230,19 @@ fn Lobby.start(edit self, edit tx: Tx, room_name: Name) {
   @after_game_change(edit tx, room_name)
 }
 
-fn Lobby.look(self, id: ClientId, entry: Entry) -> Text {
-  room = @rooms.at(@room_of(id))
-  running = room.game else fail Refusal.no_game
-  if entry is :only(inlet) { game.check_open(running.dish, inlet) }
+// Where a client is playing.
+data Place { room_name: Name, running: read Game, seat: Seat }
 
-  seat = seat_of(running, room.members[room.index_of(id)])
+fn Lobby.place_of(self, id: ClientId) -> Place {
+  room_name = @room_of(id)
+  room = @rooms.at(room_name)
+  running = room.game else fail Refusal.no_game
+  Place { room_name, running, seat: seat_of(running, room.members[room.index_of(id)]) }
+}
+
+fn Lobby.look(self, id: ClientId, entry: Entry) -> Text {
+  Place { running, seat, .. } = @place_of(id)
+  if entry is :only(inlet) { game.check_open(running.dish, inlet) }
   narration.current_map(running, entry) + narration.prompt(running, seat, @now)
 }
 
@@ -243,9 +250,7 @@ fn Lobby.hint(self, id: ClientId, advice: Advice?) -> Text {
   // **A hint is for the asker's own seat, on their turn, in the dish as it stands.**
   claim before narration.hint(given) { @is_to_move_in(id, given.position) }
 
-  room = @rooms.at(@room_of(id))
-  running = room.game else fail Refusal.no_game
-  seat = seat_of(running, room.members[room.index_of(id)])
+  Place { running, seat, .. } = @place_of(id)
   running.check_turn(seat, @now)
 
   position = Position { dish: running.dish, seat }
@@ -278,22 +283,38 @@ fn Lobby.play(edit self, edit tx: Tx, id: ClientId, move: Move) {
     made == move and now == old @now and (old self).is_seated(id, running, seat)
   }
 
-  // The turn that's told is the one that was just played, with the forecast that its release had.
+  claim Game.miss_turn never called
+
+  Place { room_name, seat, .. } = @place_of(id)
+  @run_turn(edit tx, room_name, seat, move)
+}
+
+// Runs a person's or a computer player's turn, and tells the room. A missed turn has no move.
+fn Lobby.run_turn(edit self, edit tx: Tx, room_name: Name, seat: Seat, move: Move?) {
+  proved require move is not none or @is_first_miss(room_name, seat)
+
+  // **The turn that's told is the one that was just run,** with the forecast that its release had.
   claim before narration.turn(_, told_seat, told_move, told) {
-    last Game.play(_, seat, made, _, _) returned report
-      and seat == told_seat
-      and made == told_move
-      and identical(report, told)
+    if told_move is none {
+      last Game.miss_turn(_, misser, _, _) returned report
+        and misser == told_seat
+        and identical(report, told)
+    } else {
+      last Game.play(_, mover, made, _, _) returned report
+        and mover == told_seat
+        and made == told_move
+        and identical(report, told)
+    }
   }
 
-  room_name = @room_of(id)
-  edit room = @rooms.at_to_edit(room_name)
-  member = room.members[room.index_of(id)]
-  edit running = room.game else fail Refusal.no_game
-  seat = seat_of(running, member)
-
+  edit running = @rooms.at_to_edit(room_name).game else panic("a turn is in a game")
   var rng = fresh_rng()
-  report = running.play(seat, move, @now, edit rng)
+  report = if move is some(made) {
+    running.play(seat, made, @now, edit rng)
+  } else {
+    running.miss_turn(seat, @now, edit rng)
+  }
+
   news = narration.turn(running, seat, move, report)
   @tell_room(edit tx, room_name, news)
   @after_game_change(edit tx, room_name)
@@ -394,22 +415,12 @@ pub fn Lobby.play_bot(edit self, edit tx: Tx, room_name: Name, turn: BotTurn, mo
       and now == old @now
   }
 
-  claim before narration.turn(_, told_seat, told_move, told) {
-    last Game.play(_, seat, made, _, _) returned report
-      and seat == told_seat
-      and made == told_move
-      and identical(report, told)
-  }
+  claim Game.miss_turn never called
 
   if @bot_turn(room_name) != turn { return }
-  edit running = @rooms.at_to_edit(room_name).game else panic("the turn is in a game")
-  seat = turn.position.seat
-
-  var rng = fresh_rng()
-  report = running.play(seat, move, @now, edit rng) catch _ { panic("a chosen move is legal") }
-  news = narration.turn(running, seat, move, report)
-  @tell_room(edit tx, room_name, news)
-  @after_game_change(edit tx, room_name)
+  @run_turn(edit tx, room_name, turn.position.seat, move) catch _ {
+    panic("a chosen move is legal")
+  }
 }
 
 // ## Clocks
@@ -429,6 +440,17 @@ pub fn Lobby.catch_up(edit self, edit tx: Tx, id: ClientId) {
   if @clients.get(id)?.room is some(room_name) { @end_overdue_turn(edit tx, room_name) }
 }
 
+// It's this person's turn, their time is up, and they didn't miss their turn before.
+spec fn Lobby.is_first_miss(self, room_name: Name, seat: Seat) -> Bool {
+  running = @rooms.get(room_name)?.game else return false
+  player = running.players.get(seat) else return false
+  not running.is_over()
+    and seat == running.turn % running.players.size
+    and @now >= running.deadline
+    and player.level is none
+    and not player.missed_last_turn
+}
+
 spec fn Lobby.is_out_of_time_again(self, id: ClientId, room_name: Name) -> Bool {
   room = @rooms.get(room_name) else return false
   running = room.game else return false
@@ -445,30 +467,22 @@ pub fn Lobby.end_overdue_turn(edit self, edit tx: Tx, room_name: Name) {
     left_room == room_name and (old self).is_out_of_time_again(id, room_name)
   }
 
-  // It ends one turn at most, and tells the release with the forecast that it had.
+  // It ends one turn at most, and makes no move for anyone.
   claim Game.miss_turn.calls.size + Lobby.show_out.calls.size <= 1
   claim before Game.miss_turn(_, _, now, _) { now == old @now }
-  claim before narration.turn(_, told_seat, told_move, told) {
-    last Game.miss_turn(_, seat, _, _) returned report
-      and seat == told_seat
-      and told_move is none
-      and identical(report, told)
-  }
+  claim Game.play never called
 
-  if not @rooms.at(room_name).is_overdue(@now) { return }
-  edit room = @rooms.at_to_edit(room_name)
-  edit running = room.game else panic("an overdue room has a game")
+  room = @rooms.at(room_name)
+  if not room.is_overdue(@now) { return }
+  running = room.game else panic("an overdue room has a game")
   seat = running.to_move() else panic("a game that's over is cleared away")
   player = running.players[seat]
   if player.missed_last_turn {
     id = room.client_named(player.name)
-    @tell_room(edit tx, room_name, "\n{player.name} runs out of time again.\n")
+    news = "\n{player.name} runs out of time again.\n"
+    @tell_room(edit tx, room_name, news)
     return @show_out(edit tx, id, room_name)
   }
 
-  var rng = fresh_rng()
-  report = running.miss_turn(seat, @now, edit rng)
-  news = narration.turn(running, seat, none, report)
-  @tell_room(edit tx, room_name, news)
-  @after_game_change(edit tx, room_name)
+  @run_turn(edit tx, room_name, seat, none) catch _ { panic("only a move can be refused") }
 }

@@ -7,6 +7,7 @@ import tasks
 import server/listener
 import ./bots
 import ./lobby { Shared }
+import ./narration
 import ./talk
 import ./thinking { Thinkers }
 import ./timekeeper
@@ -17,6 +18,9 @@ data Options is cli.Cli {
   listen: net.Address,              // where players connect
   turn_seconds: TurnSeconds = 120,  // how long a turn can last
 }
+
+// A turn is told only by the function that's proved to tell the one that it ran.
+claim never uses narration.turn except [lobby.Lobby.run_turn]
 
 // The exit code is 2 for a bad option, and 1 for any other failure.
 fn main() {
