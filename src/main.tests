@@ -2,7 +2,7 @@
 // race can be repeated.
 import tasks
 import server/scenarios { checkpoint, close, send_sigterm, wait, write_bytes, write_bytes_until }
-import ./grid
+import ../test/printed_map { last_map }
 
 fn with_server(scenario: fn()) {
   scenarios.run(main, settings: ["--listen", "127.0.0.1:8090"], scenario)
@@ -88,30 +88,11 @@ fn turn_line(text: Str) -> Text {
   text.lines().last_items(2)[0]
 }
 
-// The number of an inlet that the last map in this text shows as open, if there is one.
-fn open_inlet(text: Str) -> Text? {
-  map = text.split_text("   a b c d e f").list().last() else ""
-  for row in map.lines()[1..20] {
-    if row.first_bytes(41)[3..].words().first_where(word => word.to_int() is not none)
-        is some(word) {
-      return word
-    }
-  }
-
-  none
-}
-
-// The size of this player's crystal, by the last map in this text.
-fn cells_of(player: Str, text: Str) -> Int {
-  legend = text.split_text(": {player}").list().last() else ""
-  legend.words().filter_map(word => word.to_int()).first() else panic("there's no map")
-}
-
 // Plays a game that has just begun, by choosing inlets.
 fn play_to_the_end(players: [Str]) {
   var seen = send(players[0], "look\n"), turns = 0
   while not seen.contains("Game over: ") {
-    inlet = open_inlet(seen) else panic("the game should be over")
+    inlet = last_map(seen).open_inlets().first() else panic("the game should be over")
     seen = send(players[turns % players.size], "inlet {inlet}\n")
     for player in players { _ = receive(player) }
     turns += 1
@@ -246,7 +227,10 @@ test "a game is played to its end, and someone else opens the next" with scenari
     while not seen.contains("Game over: ") {
       player = players[turns % 2]
       _ = receive(player)
-      seen = send(player, "inlet {open_inlet(seen) else panic("the game should be over")}\n")
+      seen = send(
+        player,
+        "inlet {last_map(seen).open_inlets().first() else panic("the game should be over")}\n",
+      )
       turns += 1
     }
 
@@ -366,10 +350,10 @@ test "a missed turn has a release into the dish as it stood, and the game goes o
     expect lines[1..3]
       == ["ann runs out of time.", "Before the release, the chances from any open inlet are:"]
     expect lines[3..23] == opening.lines()[3..23]
-    expect cells_of("ann", opening) == 1 and opening.count(" 50% chance") == 2
+    expect last_map(opening).cells_of("ann") == 1 and opening.count(" 50% chance") == 2
     expect lines[23..26].all(line => line.starts_with("A particle from inlet "))
     expect lines[27].starts_with("Turn 2 of 24.") and lines[48..] == ["Waiting for bob."]
-    expect cells_of("ann", news) + cells_of("bob", news) == 5
+    expect last_map(news).cells_of("ann") + last_map(news).cells_of("bob") == 5
 
     theirs = glance("bob").lines()
     expect theirs[..48] == lines[..48] and theirs[48].starts_with("Your turn, bob (b):")
@@ -424,8 +408,8 @@ test "a player who runs out of time twice in a row leaves, and stays connected" 
 
     news = read_until("ann", "Game over")
     expect news.starts_with("\nbob runs out of time again.\nbob leaves.\n\nThe final dish:\n")
-    size = cells_of("ann", news)
-    expect size + cells_of("bob", news) == 12
+    size = last_map(news).cells_of("ann")
+    expect size + last_map(news).cells_of("bob") == 12
     expect news.contains("Game over: everyone else has left.\nann wins with {size} cells.")
     expect receive("bob").ends_with("\nbob runs out of time again.\nYou leave lab.\n")
     expect send("bob", "join attic bob\n").starts_with("bob joins attic.")
@@ -453,13 +437,13 @@ test "the last turn can be missed, and that isn't held against the next game" wi
     _ = start_clock(players)
     var seen = receive("ann")
     for turn in 0..23 {
-      inlet = open_inlet(seen) else panic("the game ended early")
+      inlet = last_map(seen).open_inlets().first() else panic("the game ended early")
       seen = send(players[turn % 2], "inlet {inlet}\n")
     }
 
     news = read_until("ann", "Game over")
     expect news.starts_with("\nbob runs out of time.\n") and news.count("A particle from") == 3
-    (of_ann, of_bob) = (cells_of("ann", news), cells_of("bob", news))
+    (of_ann, of_bob) = (last_map(news).cells_of("ann"), last_map(news).cells_of("bob"))
     winner = if of_ann == of_bob {
       "ann and bob share"
     } else if of_ann > of_bob {
@@ -629,25 +613,6 @@ test "a turn ends once, when a move, a leaving and the clock all come together" 
 
 const glass_news = "ann's crystal turns to glass.\n"
 
-fn last_map(text: Str) -> List<Text> {
-  map = text.split_text("   a b c d e f").list().last() else panic("there's no map")
-  map.lines()[1..20].map(row => row.pad_end(43))
-}
-
-// The spots that have this mark in the last map in this text, in reading order.
-fn marked(mark: u8, text: Str) -> List<Text> {
-  map = last_map(text)
-  List
-    .filled_by(grid.spot_count, spot => spot)
-    .filter(spot => map[spot / 19][3 + spot % 19 * 2].lower_ascii() == mark)
-    .map(spot => grid.name(spot))
-}
-
-// The three lines beside the last map in this text that are about this seat.
-fn panel(seat: Int, text: Str) -> List<Text> {
-  last_map(text)[4 * seat..4 * seat + 3].map(row => "{row[43..].trim()}")
-}
-
 test "a leaver's crystal turns to glass, and the others share its chance" with scenarios {
   with_server(() => {
     begin_game("lab", ["ann", "bob", "cy"])
@@ -655,10 +620,10 @@ test "a leaver's crystal turns to glass, and the others share its chance" with s
     for player in ["bob", "cy"] {
       news = receive(player)
       expect news.starts_with("ann leaves.\n{glass_news}\nTurn 2 of 24.")
-      expect marked('#', news) == ["j7"]
-      expect panel(0, news) == ["a: ann (left), 0 cells", "no chance", ""]
-      expect panel(1, news) == ["b: bob, 1 cell", "50% chance", "tips m12 50%"]
-      expect panel(2, news) == ["c: cy, 1 cell", "50% chance", "tips g12 50%"]
+      expect last_map(news).marked('#') == ["j7"]
+      expect last_map(news).panel(0) == ["a: ann (left), 0 cells", "no chance", ""]
+      expect last_map(news).panel(1) == ["b: bob, 1 cell", "50% chance", "tips m12 50%"]
+      expect last_map(news).panel(2) == ["c: cy, 1 cell", "50% chance", "tips g12 50%"]
       expect last_map(send(player, "look\n")) == last_map(news)
     }
 
@@ -672,15 +637,15 @@ test "in a game of four, two crystals can turn to glass" with scenarios {
     _ = send("ann", "quit\n")
     first = receive("di")
     expect first.starts_with("ann leaves.\n{glass_news}\nTurn 2 of 24.")
-    expect marked('#', first) == ["g7"]
-    expect [1, 2, 3].map(seat => panel(seat, first)[1])
+    expect last_map(first).marked('#') == ["g7"]
+    expect [1, 2, 3].map(seat => last_map(first).panel(seat)[1])
       == ["36% chance", "28% chance", "36% chance"]
 
     _ = send("bob", "leave\n")
     second = receive("di")
     expect second.starts_with("bob leaves.\nbob's crystal turns to glass.\n\nTurn 3 of 24.")
-    expect marked('#', second) == ["g7", "m7"]
-    expect [2, 3].all(seat => panel(seat, second)[1] == "50% chance")
+    expect last_map(second).marked('#') == ["g7", "m7"]
+    expect [2, 3].all(seat => last_map(second).panel(seat)[1] == "50% chance")
   })
 }
 
@@ -696,10 +661,11 @@ test "one who goes on another's turn is glass from the next turn to the end of t
 
     caught =
       after.lines().filter_map(line => line.cut_text(" sticks to ann at ").1?.trim_suffix("."))
-    expect marked('#', after).sorted() == (marked('a', before) + caught.map(at => "{at}")).sorted()
-    expect ["j6", "j7"].all(at => marked('#', after).has(at))
+    expect last_map(after).marked('#').sorted()
+      == (last_map(before).marked('a') + caught.map(at => "{at}")).sorted()
+    expect ["j6", "j7"].all(at => last_map(after).marked('#').has(at))
     for mark in "bc".bytes {
-      expect Set.of(marked(mark, after)).has_all(Set.of(marked(mark, before)))
+      expect Set.of(last_map(after).marked(mark)).has_all(Set.of(last_map(before).marked(mark)))
     }
 
     expect before.contains("ann leaves.\n") and (before + after).count(glass_news) == 1
@@ -708,17 +674,20 @@ test "one who goes on another's turn is glass from the next turn to the end of t
     var rest = "", seen = copy after
     while not seen.contains("Game over: ") {
       mover = if last_line(seen) == "Waiting for bob." { "bob" } else { "cy" }
-      seen = send(mover, "inlet {open_inlet(seen) else panic("the game should be over")}\n")
+      seen = send(
+        mover,
+        "inlet {last_map(seen).open_inlets().first() else panic("the game should be over")}\n",
+      )
       seen = if mover == "cy" { seen } else { receive("cy") }
       rest += seen
     }
 
     expect not rest.contains("sticks to ann") and not rest.contains(glass_news)
-    expect marked('#', rest) == marked('#', after)
+    expect last_map(rest).marked('#') == last_map(after).marked('#')
 
     _ = receive("bob")
     fresh = send("bob", "start\n")
-    expect "ab#".bytes.map(mark => marked(mark, fresh)) == [["g10"], ["m10"], []]
+    expect "ab#".bytes.map(mark => last_map(fresh).marked(mark)) == [["g10"], ["m10"], []]
   })
 }
 
@@ -736,7 +705,8 @@ test "the crystal of a player who runs out of time twice turns to glass" with sc
       expect news.contains(
         "\nann runs out of time again.\nann leaves.\n{glass_news}\nTurn 5 of 24."
       )
-      expect marked('#', news) == marked('a', before) and marked('a', news).is_empty()
+      expect last_map(news).marked('#') == last_map(before).marked('a')
+        and last_map(news).marked('a').is_empty()
       expect last_line(news)
         == if player == "bob" { "You have 1 second." } else { "Waiting for bob." }
     }
@@ -777,7 +747,8 @@ test "a crystal turns to glass once, however leavings, a move and the clock come
     rest = after else panic("di's crystal is still there")
     expect before.contains("di leaves.\n") and not before.contains("di (left), 0 cells")
     expect not rest.contains("di's crystal") and not rest.contains("sticks to di")
-    expect rest.count("d: di") == rest.count("d: di (left), 0 cells") and marked('d', rest) == []
+    expect rest.count("d: di") == rest.count("d: di (left), 0 cells")
+      and last_map(rest).marked('d') == []
     expect news.count(glass_news) == if of_ann == "leave\n" { 1 } else { 0 }
   })
 }
@@ -788,7 +759,8 @@ test "a leaving that ends the game changes nothing in the dish" with scenarios {
     _ = send("ann", "leave\n")
     news = receive("bob")
     expect news.starts_with("ann leaves.\n\nThe final dish:\n") and not news.contains("turns to")
-    expect marked('a', news) == ["g10"] and panel(0, news)[0] == "a: ann (left), 1 cell"
+    expect last_map(news).marked('a') == ["g10"]
+      and last_map(news).panel(0)[0] == "a: ann (left), 1 cell"
     expect last_line(news) == "bob wins with 1 cell. Type start to play again."
   })
 }
@@ -882,7 +854,7 @@ test "a covered inlet can't be looked at or chosen, even once the crystal on it 
     _ = send("ann", "leave\n")
     if turn % 3 != 0 { _ = send(players[turn % 3], "inlet 5\n") }
     for player in players[1..] {
-      expect marked('#', send(player, "look\n")).has("m1")
+      expect last_map(send(player, "look\n")).marked('#').has("m1")
       expect send(player, "look 1\n") == refusal
     }
   })
@@ -1046,8 +1018,8 @@ test "one person plays a computer player to the end, and it opens the next game"
     var seen = send("ann", "bot hard\nstart\n")
     while not seen.contains("Game over: ") { seen = follow_hint("ann") }
 
-    map = seen.cut_text("Game over: ").0
-    (of_ann, of_bot) = (cells_of("ann", map), cells_of("hard1", map))
+    map = last_map(seen)
+    (of_ann, of_bot) = (map.cells_of("ann"), map.cells_of("hard1"))
     expect last_line(seen).starts_with(match (of_ann - of_bot).sign() {
       0 => "ann and hard1 share the win"
       1 => "ann wins with {of_ann} cells."
@@ -1322,7 +1294,7 @@ test "a client is dropped just when an hour has passed since its last line or ga
           wait(1m * lasts)
           close("bob")
           news = receive("ann")
-          size = cells_of("ann", news).with_noun("cell", "cells")
+          size = last_map(news).cells_of("ann").with_noun("cell", "cells")
           expect last_line(news) == "ann wins with {size}. Type start to play again."
         }
       }

@@ -1,4 +1,5 @@
 import random
+import ../test/printed_map { last_map }
 import ./dish { Inlet, PlayerCount }
 import ./samples { cluttered, grow_along, spots }
 
@@ -79,11 +80,11 @@ test "any map reads back as its dish and its forecast" (
   prospects =
     forecast.forecast(board, if chosen is some(inlet) { :only(inlet) } else { :any_inlet })
   players = List.filled_by(count, seat => Player { name: "p{seat}" })
-  rows = draw(board, players, prospects).lines()[1..].map(row => row.pad_end(43))
+  map = last_map(draw(board, players, prospects))
 
   var starred = List<Spot>()
   for spot, cell in board.cells {
-    (mark, star) = (rows[spot / 19][3 + spot % 19 * 2], rows[spot / 19][4 + spot % 19 * 2])
+    (mark, star) = (map.symbol(spot)[0], map.symbol(spot)[1])
     if star == '*' { starred.push(spot) }
     expect match cell {
       :outside => mark == ' '
@@ -95,7 +96,7 @@ test "any map reads back as its dish and its forecast" (
 
   reachable = prospects.count(prospect => prospect is not none)
   for seat, prospect in prospects {
-    panel = rows[4 * seat..4 * seat + 3].map(row => "{row[43..].trim()}")
+    panel = map.panel(seat)
     size = board.cells.count(cell => cell == :crystal(seat))
     expect panel[0].starts_with("{"abcd"[seat..seat + 1]}: p{seat}, {size} cell")
     stars = starred.filter(spot => board.cells[spot] == :crystal(seat))

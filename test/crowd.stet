@@ -5,6 +5,7 @@ import net
 import sockets { Sockets }
 import tasks
 import ./harness { LineReader, with_server }
+import ./printed_map { inlets_in_row }
 
 const hinter_count = 100
 
@@ -68,10 +69,6 @@ fn time_moves(take reader: LineReader, room: Int, end: MonotonicTime) -> List<Du
       else => {}
     }
   }
-}
-
-fn inlets_in_row(line: Str) -> List<Int> {
-  line.first_bytes(41)[3..].bytes.filter_map(mark => mark.to_digit(10))
 }
 
 // How long each hint took, and the whole turn.
