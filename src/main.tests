@@ -4,26 +4,91 @@ import tasks
 import server/scenarios { checkpoint, close, send_sigterm, wait, write_bytes, write_bytes_until }
 import ../test/printed_map { last_map }
 
-fn with_server(scenario: fn()) {
-  scenarios.run(main, settings: ["--listen", "127.0.0.1:8090"], scenario)
-}
-
-fn with_turn_seconds(seconds: Int, scenario: fn()) {
-  settings: List<Text> = ["--listen", "127.0.0.1:8090", "--turn-seconds", "{seconds}"]
+// With no `turn_seconds`, the server isn't given that option.
+fn with_server(turn_seconds: Int? = none, scenario: fn()) {
+  var settings: List<Text> = ["--listen", "127.0.0.1:8090"]
+  if turn_seconds is some(seconds) { settings += ["--turn-seconds", "{seconds}"] }
   scenarios.run(main, settings: settings.map(word => word[..]), scenario)
 }
 
-// Sends text on the named connection, which stays open, and returns what arrives within a second.
+// ## Typing and reading
+// A connection opens when its name is first used, and stays open.
+
+// Returns what arrives within a second, along with whatever was unread.
 fn send(connection: Str, text: Str) -> Text {
   write_bytes(connection, text, 1s).bytes().utf8_lossy()
 }
 
 fn receive(connection: Str) -> Text { send(connection, "") }
 
-// Each player has a connection of the same name. Afterward, none has anything left to read.
+// Each of these takes 100 ms at most, where `send` and `receive` can take a second. `type_in`
+// throws away whatever was unread.
+fn type_in(connection: Str, text: Str) { _ = write_bytes(connection, text, 0s) }
+
+fn glance(connection: Str) -> Text { write_bytes(connection, "", 1ms).bytes().utf8_lossy() }
+
+// Reads until this text comes, which it should within a turn of two seconds.
+fn read_until(connection: Str, text: Str) -> Text {
+  reply = write_bytes_until(connection, "", 3s, so_far => so_far.bytes().contains(text))
+  expect reply.bytes().contains(text)
+  reply.bytes().utf8_lossy()
+}
+
+// Afterward, none of these has anything left to read.
+fn skip_news(connections: [Str]) {
+  for connection in connections { _ = receive(connection) }
+}
+
+// A scene's time is in ms.
+fn wait_until(time: Int) {
+  expect scenarios.now() <= time
+  wait(1ms * (time - scenarios.now()))
+}
+
+fn last_line(text: Str) -> Text { text.lines().last() else "" }
+
+// The line before the one that ends this text by saying how much time is left.
+fn turn_line(text: Str) -> Text {
+  expect last_line(text).starts_with("You have ")
+  text.lines().last_items(2)[0]
+}
+
+// ## Playing
+// Each player has a connection of the same name.
+
 fn gather(room: Str, players: [Str]) {
   for player in players { _ = send(player, "join {room} {player}\n") }
-  for player in players { _ = receive(player) }
+  skip_news(players)
+}
+
+// Returns when the game began, with its opening still unread.
+fn start_game(players: [Str], room: Str = "lab") -> Int {
+  gather(room, players)
+  began = scenarios.now()
+  type_in(players[0], "start\n")
+  began
+}
+
+fn start_and_skip_opening(players: [Str], room: Str = "lab") {
+  _ = start_game(players, room)
+  skip_news(players)
+}
+
+// The players choose open inlets, in this order, until the game ends or they've played this many
+// turns. Returns what the first of them read in each turn.
+fn play_inlets(players: [Str], turns: Int? = none) -> List<Text> {
+  var seen = send(players[0], "look\n"), heard = List<Text>()
+  while not seen.contains("Game over: ") and heard.size != turns {
+    mover = players[heard.size % players.size]
+    inlet = last_map(seen).open_inlets().first() else panic("the game should be over")
+    reply = send(mover, "inlet {inlet}\n")
+    expect reply.starts_with("\n{mover} chooses inlet {inlet}.\n")
+    seen = players.map(player => if player == mover { reply } else { receive(player) })[0]
+    heard.push(seen)
+    expect heard.size <= 24
+  }
+
+  heard
 }
 
 // ## Rooms
@@ -60,7 +125,7 @@ test "of five who join at once, four get in" with scenarios {
 
 test "the list has the rooms that can be joined, and an empty room is gone" with scenarios {
   with_server(() => {
-    begin_game("busy", ["ann", "bob"])
+    start_and_skip_opening(["ann", "bob"], room: "busy")
     gather("lab", ["cy", "di"])
     gather("attic", ["ed"])
     gather("full", ["p1", "p2", "p3", "p4"])
@@ -73,32 +138,6 @@ test "the list has the rooms that can be joined, and an empty room is gone" with
 }
 
 // ## Games
-
-fn begin_game(room: Str, players: [Str]) {
-  gather(room, players)
-  _ = send(players[0], "start\n")
-  for player in players { _ = receive(player) }
-}
-
-fn last_line(text: Str) -> Text { text.lines().last() else "" }
-
-// The line before the one that ends this text by saying how much time is left.
-fn turn_line(text: Str) -> Text {
-  expect last_line(text).starts_with("You have ")
-  text.lines().last_items(2)[0]
-}
-
-// Plays a game that has just begun, by choosing inlets.
-fn play_to_the_end(players: [Str]) {
-  var seen = send(players[0], "look\n"), turns = 0
-  while not seen.contains("Game over: ") {
-    inlet = last_map(seen).open_inlets().first() else panic("the game should be over")
-    seen = send(players[turns % players.size], "inlet {inlet}\n")
-    for player in players { _ = receive(player) }
-    turns += 1
-    expect turns <= 24
-  }
-}
 
 test "a game needs a room and two players, and can't be joined once it starts" with scenarios {
   with_server(() => {
@@ -132,7 +171,7 @@ test "looking, asking for a hint and moving each need a room, and a game in it" 
 
 test "everyone sees the forecast before the release, and the new dish after it" with scenarios {
   with_server(() => {
-    begin_game("lab", ["ann", "bob"])
+    start_and_skip_opening(["ann", "bob"])
     mine = send("ann", "inlet 7\n").lines()
     theirs = receive("bob").lines()
 
@@ -148,7 +187,7 @@ test "everyone sees the forecast before the release, and the new dish after it" 
 
 test "a player can look at any open inlet's chances, without using a turn" with scenarios {
   with_server(() => {
-    begin_game("lab", ["ann", "bob"])
+    start_and_skip_opening(["ann", "bob"])
     expect send("bob", "look\n").count(" 50% chance") == 2
 
     preview = send("ann", "look 7\n")
@@ -161,7 +200,7 @@ test "a player can look at any open inlet's chances, without using a turn" with 
 
 test "a player can look at an inlet's chances on another's turn" with scenarios {
   with_server(() => {
-    begin_game("lab", ["ann", "bob"])
+    start_and_skip_opening(["ann", "bob"])
     lines = send("bob", "look 3\n").lines()
     expect lines[1] == "Turn 1 of 24. The chances from inlet 3 are:"
     expect lines[2..22] == send("ann", "look 3\n").lines()[2..22]
@@ -171,7 +210,7 @@ test "a player can look at an inlet's chances on another's turn" with scenarios 
 
 test "a player who leaves a game can't come back to it" with scenarios {
   with_server(() => {
-    begin_game("lab", ["ann", "bob", "cy"])
+    start_and_skip_opening(["ann", "bob", "cy"])
     expect send("bob", "leave\njoin lab bob\n")
       == "You leave lab.\nRefused: That room's game has already started.\n"
     expect last_line(send("ann", "inlet 1\n")) == "Waiting for cy."
@@ -180,7 +219,7 @@ test "a player who leaves a game can't come back to it" with scenarios {
 
 test "a refused move is told only to its player, who keeps the turn" with scenarios {
   with_server(() => {
-    begin_game("lab", ["ann", "bob"])
+    start_and_skip_opening(["ann", "bob"])
     expect send("bob", "grow n10\n") == "Refused: It isn't your turn.\n"
     expect send("ann", "grow n10\n")
       == "Refused: A new cell has to share a side with your crystal.\n"
@@ -196,7 +235,7 @@ test "a refused move is told only to its player, who keeps the turn" with scenar
 
 test "a move out of turn is refused for that, whatever else is wrong with it" with scenarios {
   with_server(() => {
-    begin_game("lab", ["ann", "bob"])
+    start_and_skip_opening(["ann", "bob"])
     for (move, reason) in [
       ("baffle c4 c7", "A baffle is 1 to 3 spots in one row or column."),
       ("baffle c4 d5", "A baffle is 1 to 3 spots in one row or column."),
@@ -211,7 +250,7 @@ test "a move out of turn is refused for that, whatever else is wrong with it" wi
 test "when everyone moves at once, the turns still go in order" with scenarios {
   with_server(() => {
     players = ["ann", "bob", "cy"]
-    begin_game("lab", players)
+    start_and_skip_opening(players)
     replies = simulate(only: [], () => tasks.map(players, player => send(player, "inlet 1\n")))
 
     movers = replies[0].lines().filter_map(line => line.strip_suffix(" chooses inlet 1."))
@@ -221,19 +260,10 @@ test "when everyone moves at once, the turns still go in order" with scenarios {
 
 test "a game is played to its end, and someone else opens the next" with scenarios {
   with_server(() => {
-    players = ["ann", "bob"]
-    begin_game("lab", players)
-    var seen = send("ann", "grow f10\n"), turns = 1
-    while not seen.contains("Game over: ") {
-      player = players[turns % 2]
-      _ = receive(player)
-      seen = send(
-        player,
-        "inlet {last_map(seen).open_inlets().first() else panic("the game should be over")}\n",
-      )
-      turns += 1
-    }
-
+    start_and_skip_opening(["ann", "bob"])
+    _ = send("ann", "grow f10\n")
+    heard = play_inlets(["bob", "ann"])
+    (seen, turns) = (heard[heard.size - 1], 1 + heard.size)
     expect seen.contains(
       if turns == 24 { "that was the last turn" } else { "every inlet is covered" }
     )
@@ -244,8 +274,8 @@ test "a game is played to its end, and someone else opens the next" with scenari
 
 test "in a room's second game, each player has their new seat's turn and crystal" with scenarios {
   with_server(() => {
-    begin_game("lab", ["ann", "bob", "cy"])
-    play_to_the_end(["ann", "bob", "cy"])
+    start_and_skip_opening(["ann", "bob", "cy"])
+    _ = play_inlets(["ann", "bob", "cy"])
 
     opening = send("ann", "start\n")
     expect opening.starts_with(
@@ -273,7 +303,7 @@ test "in a room's second game, each player has their new seat's turn and crystal
 
 test "a game goes on without a player who disconnects, until one is left" with scenarios {
   with_server(() => {
-    begin_game("lab", ["ann", "bob", "cy"])
+    start_and_skip_opening(["ann", "bob", "cy"])
     close("ann")
     news = receive("bob")
     expect news.starts_with("ann leaves.\n") and news.contains("a: ann (left), 0 cells")
@@ -290,25 +320,13 @@ test "a game goes on without a player who disconnects, until one is left" with s
 
 test "a player who never moves doesn't keep the other from playing on" with scenarios {
   with_server(() => {
-    begin_game("lab", ["ann", "bob"])
+    start_and_skip_opening(["ann", "bob"])
     _ = send("ann", "grow f10\n")
     wait(200s)
     expect receive("ann").contains("Your turn, ann (a):")
     expect send("ann", "inlet 7\n").starts_with("\nann chooses inlet 7.\n")
   })
 }
-
-// A scene's time is in ms.
-fn wait_until(time: Int) {
-  expect scenarios.now() <= time
-  wait(1ms * (time - scenarios.now()))
-}
-
-// Each of these takes 100 ms at most, where `send` and `receive` can take a second. `type_in`
-// throws away whatever was unread.
-fn type_in(connection: Str, text: Str) { _ = write_bytes(connection, text, 0s) }
-
-fn glance(connection: Str) -> Text { write_bytes(connection, "", 1ms).bytes().utf8_lossy() }
 
 test "a turn's time is 1 to 3600 seconds" with scenarios {
   scenarios.run(main, autostart: false, () => {
@@ -318,17 +336,9 @@ test "a turn's time is 1 to 3600 seconds" with scenarios {
   })
 }
 
-// Begins a game in lab, and returns when it began, with its opening still unread.
-fn start_clock(players: [Str]) -> Int {
-  gather("lab", players)
-  began = scenarios.now()
-  type_in(players[0], "start\n")
-  began
-}
-
 test "the mover is told how long they have, as the turn begins and when they look" with scenarios {
   with_server(() => {
-    began = start_clock(["ann", "bob"])
+    began = start_game(["ann", "bob"])
     expect receive("ann").ends_with("inlet NUMBER.\nYou have 120 seconds.\n")
     expect last_line(receive("bob")) == "Waiting for ann."
 
@@ -338,8 +348,8 @@ test "the mover is told how long they have, as the turn begins and when they loo
 }
 
 test "a missed turn has a release into the dish as it stood, and the game goes on" with scenarios {
-  with_turn_seconds(2, () => {
-    began = start_clock(["ann", "bob"])
+  with_server(turn_seconds: 2, () => {
+    began = start_game(["ann", "bob"])
     wait_until(began + 1700)
     opening = glance("ann")
     expect not opening.contains("runs out") and not glance("bob").contains("runs out")
@@ -363,8 +373,8 @@ test "a missed turn has a release into the dish as it stood, and the game goes o
 }
 
 test "looks, refusals, half a line and another's leaving add no time" with scenarios {
-  with_turn_seconds(4, () => {
-    began = start_clock(["ann", "bob", "cy"])
+  with_server(turn_seconds: 4, () => {
+    began = start_game(["ann", "bob", "cy"])
     for second in 0..3 {
       wait_until(began + second * 1000 + 500)
       expect send("ann", "look\ngrow a1\n").contains("Refused: ")
@@ -382,8 +392,8 @@ test "looks, refusals, half a line and another's leaving add no time" with scena
 }
 
 test "when the mover leaves, the next player has a whole turn" with scenarios {
-  with_turn_seconds(4, () => {
-    began = start_clock(["ann", "bob", "cy"])
+  with_server(turn_seconds: 4, () => {
+    began = start_game(["ann", "bob", "cy"])
     wait_until(began + 3000)
     type_in("ann", "leave\n")
     expect last_line(receive("bob")) == "You have 4 seconds."
@@ -392,16 +402,9 @@ test "when the mover leaves, the next player has a whole turn" with scenarios {
   })
 }
 
-// Reads until this text comes, which it should within a turn of two seconds.
-fn read_until(connection: Str, text: Str) -> Text {
-  reply = write_bytes_until(connection, "", 3s, so_far => so_far.bytes().contains(text))
-  expect reply.bytes().contains(text)
-  reply.bytes().utf8_lossy()
-}
-
 test "a player who runs out of time twice in a row leaves, and stays connected" with scenarios {
-  with_turn_seconds(2, () => {
-    _ = start_clock(["ann", "bob"])
+  with_server(turn_seconds: 2, () => {
+    _ = start_game(["ann", "bob"])
     _ = send("ann", "grow f10\n")
     _ = read_until("ann", "bob runs out of time.\n")
     _ = send("ann", "inlet 7\n")
@@ -417,8 +420,8 @@ test "a player who runs out of time twice in a row leaves, and stays connected" 
 }
 
 test "a move between two misses keeps a player in the game" with scenarios {
-  with_turn_seconds(2, () => {
-    _ = start_clock(["ann", "bob"])
+  with_server(turn_seconds: 2, () => {
+    _ = start_game(["ann", "bob"])
     _ = send("ann", "inlet 1\n")
     _ = read_until("ann", "bob runs out of time.\n")
     _ = send("ann", "inlet 2\n")
@@ -432,14 +435,9 @@ test "a move between two misses keeps a player in the game" with scenarios {
 }
 
 test "the last turn can be missed, and that isn't held against the next game" with scenarios {
-  with_turn_seconds(2, () => {
-    players = ["ann", "bob"]
-    _ = start_clock(players)
-    var seen = receive("ann")
-    for turn in 0..23 {
-      inlet = last_map(seen).open_inlets().first() else panic("the game ended early")
-      seen = send(players[turn % 2], "inlet {inlet}\n")
-    }
+  with_server(turn_seconds: 2, () => {
+    start_and_skip_opening(["ann", "bob"])
+    expect play_inlets(["ann", "bob"], turns: 23).size == 23
 
     news = read_until("ann", "Game over")
     expect news.starts_with("\nbob runs out of time.\n") and news.count("A particle from") == 3
@@ -473,7 +471,7 @@ test "whatever players do short of moving, a turn ends when it has had its time,
 ) with scenarios {
   with_server(() => {
     // The turn is bob's. He and di get up to antics, while cy watches.
-    begin_game("lab", ["ann", "bob", "cy", "di"])
+    start_and_skip_opening(["ann", "bob", "cy", "di"])
     wait(1s * earlier_turn)
     began = scenarios.now()
     type_in("ann", "inlet 1\n")
@@ -506,10 +504,10 @@ type Margin = Int where 2 <= it <= 150
 
 test "a move is accepted right up to the deadline, and refused from then on" (margin: Margin)
     with scenarios {
-  with_turn_seconds(2, () => {
+  with_server(turn_seconds: 2, () => {
     offset = each(-margin, -2, 2, margin)
     wait(1ms * margin)  // The deadline can fall anywhere between two ticks.
-    began = start_clock(["ann", "bob"])
+    began = start_game(["ann", "bob"])
     _ = receive("ann")
     wait_until(began + 2000 + offset)
 
@@ -531,9 +529,9 @@ test "a move is accepted right up to the deadline, and refused from then on" (ma
 const tick_phases = [0, 10, 20, 30, 40, 50, 60, 70, 80, 90]
 
 test "a disconnection just after the deadline comes after the missed turn" with scenarios {
-  with_turn_seconds(2, () => {
+  with_server(turn_seconds: 2, () => {
     wait(1ms * each(tick_phases))
-    began = start_clock(["ann", "bob", "cy"])
+    began = start_game(["ann", "bob", "cy"])
     _ = receive("bob")
     wait_until(began + 2002)
     close("ann")
@@ -547,7 +545,7 @@ test "a disconnection just after the deadline comes after the missed turn" with 
 }
 
 test "the turn after a computer player's has its full time" with scenarios {
-  with_turn_seconds(2, () => {
+  with_server(turn_seconds: 2, () => {
     _ = send("ann", "join lab ann\nbot hard\nstart\n")
     wait(1ms * each(tick_phases))
     type_in("ann", "inlet 1\n")
@@ -561,7 +559,7 @@ test "the turn after a computer player's has its full time" with scenarios {
 }
 
 test "a late move counts for the turn that's under way when it's read" with scenarios {
-  with_turn_seconds(1, () => {
+  with_server(turn_seconds: 1, () => {
     is_against_bot = each(true, false)
     gather("lab", ["ann"])
     if is_against_bot { _ = send("ann", "bot hard\n") } else { gather("lab", ["bob"]) }
@@ -582,8 +580,8 @@ test "a late move counts for the turn that's under way when it's read" with scen
 }
 
 test "a turn ends once, when a move, a leaving and the clock all come together" with scenarios {
-  with_turn_seconds(2, () => {
-    began = start_clock(["ann", "bob", "cy", "di"])
+  with_server(turn_seconds: 2, () => {
+    began = start_game(["ann", "bob", "cy", "di"])
     _ = receive("bob")
     (of_ann, is_closed) = (each("inlet 1\n", "leave\n", "inlet 1\nleave\n", ""), each(false, true))
     wait_until(began + each(1999, 2000, 2001))
@@ -615,7 +613,7 @@ const glass_news = "ann's crystal turns to glass.\n"
 
 test "a leaver's crystal turns to glass, and the others share its chance" with scenarios {
   with_server(() => {
-    begin_game("lab", ["ann", "bob", "cy"])
+    start_and_skip_opening(["ann", "bob", "cy"])
     expect send("ann", "leave\n") == "You leave lab.\n"
     for player in ["bob", "cy"] {
       news = receive(player)
@@ -633,7 +631,7 @@ test "a leaver's crystal turns to glass, and the others share its chance" with s
 
 test "in a game of four, two crystals can turn to glass" with scenarios {
   with_server(() => {
-    begin_game("lab", ["ann", "bob", "cy", "di"])
+    start_and_skip_opening(["ann", "bob", "cy", "di"])
     _ = send("ann", "quit\n")
     first = receive("di")
     expect first.starts_with("ann leaves.\n{glass_news}\nTurn 2 of 24.")
@@ -652,7 +650,7 @@ test "in a game of four, two crystals can turn to glass" with scenarios {
 test "one who goes on another's turn is glass from the next turn to the end of that game"
     with scenarios {
   with_server(() => {
-    begin_game("lab", ["ann", "bob", "cy"])
+    start_and_skip_opening(["ann", "bob", "cy"])
     _ = send("ann", "grow j6\n")
     close("ann")
     before = receive("cy")
@@ -671,29 +669,18 @@ test "one who goes on another's turn is glass from the next turn to the end of t
     expect before.contains("ann leaves.\n") and (before + after).count(glass_news) == 1
     expect after.contains(".\n{glass_news}\nTurn 3 of 24.")
 
-    var rest = "", seen = copy after
-    while not seen.contains("Game over: ") {
-      mover = if last_line(seen) == "Waiting for bob." { "bob" } else { "cy" }
-      seen = send(
-        mover,
-        "inlet {last_map(seen).open_inlets().first() else panic("the game should be over")}\n",
-      )
-      seen = if mover == "cy" { seen } else { receive("cy") }
-      rest += seen
-    }
-
+    rest = play_inlets(["cy", "bob"]).join("")
     expect not rest.contains("sticks to ann") and not rest.contains(glass_news)
     expect last_map(rest).marked('#') == last_map(after).marked('#')
 
-    _ = receive("bob")
     fresh = send("bob", "start\n")
     expect "ab#".bytes.map(mark => last_map(fresh).marked(mark)) == [["g10"], ["m10"], []]
   })
 }
 
 test "the crystal of a player who runs out of time twice turns to glass" with scenarios {
-  with_turn_seconds(1, () => {
-    _ = start_clock(["ann", "bob", "cy"])
+  with_server(turn_seconds: 1, () => {
+    _ = start_game(["ann", "bob", "cy"])
     _ = read_until("bob", "You have 1 second.\n")
     type_in("bob", "inlet 3\n")
     _ = read_until("cy", "You have 1 second.\n")
@@ -715,7 +702,7 @@ test "the crystal of a player who runs out of time twice turns to glass" with sc
 
 test "a hint keeps its chance when someone leaves before the move is made" with scenarios {
   with_server(() => {
-    begin_game("lab", ["ann", "bob", "cy"])
+    start_and_skip_opening(["ann", "bob", "cy"])
     [move, chance, _] = send("ann", "hint\n")
         .lines()[0]
         .split_in(ascii_set(":,"))
@@ -732,8 +719,8 @@ test "a hint keeps its chance when someone leaves before the move is made" with 
 
 test "a crystal turns to glass once, however leavings, a move and the clock come together"
     with scenarios {
-  with_turn_seconds(2, () => {
-    began = start_clock(["ann", "bob", "cy", "di"])
+  with_server(turn_seconds: 2, () => {
+    began = start_game(["ann", "bob", "cy", "di"])
     _ = receive("bob")
     of_ann = each("inlet 1\n", "leave\n", "")
     wait_until(began + each(1999, 2000, 2001))
@@ -755,7 +742,7 @@ test "a crystal turns to glass once, however leavings, a move and the clock come
 
 test "a leaving that ends the game changes nothing in the dish" with scenarios {
   with_server(() => {
-    begin_game("lab", ["ann", "bob"])
+    start_and_skip_opening(["ann", "bob"])
     _ = send("ann", "leave\n")
     news = receive("bob")
     expect news.starts_with("ann leaves.\n\nThe final dish:\n") and not news.contains("turns to")
@@ -770,13 +757,13 @@ const stay_news = "ann's crystal stays, since an open inlet leads to no other.\n
 // Plays six turns among ann, bob and cy, after which inlet 1 leads only to ann.
 fn lead_inlet_1_to_ann() {
   players = ["ann", "bob", "cy"]
-  begin_game("lab", players)
+  start_and_skip_opening(players)
   moves = [
     "baffle i4 i6", "baffle k4 k6", "baffle i1 i3", "baffle k2 k3", "baffle l2 m2", "inlet 5",
   ]
   for turn, move in moves {
     expect not send(players[turn % 3], "{move}\n").contains("Refused")
-    for player in players { _ = receive(player) }
+    skip_news(players)
   }
 }
 
@@ -844,7 +831,7 @@ test "a covered inlet can't be looked at or chosen, even once the crystal on it 
     while not news.contains("sticks to ann at m1, and covers the inlet.") {
       news = send(players[turn % 3], "inlet 1\n")
       expect not news.contains("Refused")
-      for player in players { _ = receive(player) }
+      skip_news(players)
       turn += 1
     }
 
@@ -872,8 +859,8 @@ const opening_hint = """
 
 test "a hint is for the mover alone, and has the chance that the move then gets" with scenarios {
   with_server(() => {
-    began = start_clock(["ann", "bob"])
-    for player in ["ann", "bob"] { _ = receive(player) }
+    began = start_game(["ann", "bob"])
+    skip_news(["ann", "bob"])
     wait_until(began + 10_500)
     expect send("ann", "hint\n") == "{opening_hint}You have 110 seconds.\n"
     wait_until(began + 30_500)
@@ -887,7 +874,7 @@ test "a hint is for the mover alone, and has the chance that the move then gets"
 
 test "a hint goes by the dish in which a leaver's crystal is glass" with scenarios {
   with_server(() => {
-    begin_game("lab", ["ann", "bob", "cy"])
+    start_and_skip_opening(["ann", "bob", "cy"])
     _ = send("ann", "leave\n")
     _ = receive("bob")
     expect send("bob", "hint\n").lines()[..3] == [
@@ -899,12 +886,12 @@ test "a hint goes by the dish in which a leaver's crystal is glass" with scenari
 }
 
 test "a hint needs a room, a game and a turn that hasn't run out" with scenarios {
-  with_turn_seconds(2, () => {
+  with_server(turn_seconds: 2, () => {
     expect send("ann", "hint\n").ends_with("Refused: Join a room first: join ROOM NAME\n")
     gather("lab", ["ann"])
     expect send("ann", "hint\n") == "Refused: No game is under way. Type start to begin one.\n"
 
-    began = start_clock(["ann", "bob"])
+    began = start_game(["ann", "bob"])
     _ = receive("ann")
     wait_until(began + 2002)
     reply = send("ann", "hint\n")
@@ -915,7 +902,7 @@ test "a hint needs a room, a game and a turn that hasn't run out" with scenarios
 
 test "a hint that races the end of its game comes before it, or is refused" with scenarios {
   with_server(() => {
-    begin_game("lab", ["ann", "bob"])
+    start_and_skip_opening(["ann", "bob"])
     (reply, _) =
       simulate(only: [], () => tasks.all(() => send("ann", "hint\n"), () => close("bob")))
     heard = reply + receive("ann")
@@ -1004,7 +991,7 @@ fn follow_hint(player: Str) -> Text {
 test "hard plays what a hint would put first, when a leaving gives it the turn" with scenarios {
   with_server(() => {
     _ = send("ann", "join lab ann\nbot hard\n")
-    begin_game("lab", ["cy"])
+    start_and_skip_opening(["cy"])
     type_in("ann", "leave\n")
     news = send_and_await_bots("cy", "")
     expect news.starts_with("ann leaves.\n")
@@ -1040,7 +1027,7 @@ test "one person plays a computer player to the end, and it opens the next game"
 }
 
 test "when the clock puts the last person out, the computer players go too" with scenarios {
-  with_turn_seconds(1, () => {
+  with_server(turn_seconds: 1, () => {
     gather("lab", ["ann"])
     _ = send("ann", "bot hard\nbot easy\nstart\n")
     news = read_until("ann", "You leave lab.\n")
@@ -1123,7 +1110,7 @@ test "a blank, mistyped or overlong line leaves the connection open" with scenar
 
 test "a mistyped spot, inlet or name is refused for that, whoever sends it" with scenarios {
   with_server(() => {
-    begin_game("lab", ["ann", "bob"])
+    start_and_skip_opening(["ann", "bob"])
     _ = receive("outsider")
     for sender in ["ann", "bob", "outsider"] {
       expect send(sender, "grow t1\n") == "Refused: A spot is a column and a row, from a1 to s19.\n"
@@ -1135,7 +1122,7 @@ test "a mistyped spot, inlet or name is refused for that, whoever sends it" with
 }
 
 test "help fits a terminal, and quit closes the connection" with scenarios {
-  with_turn_seconds(3600, () => {
+  with_server(turn_seconds: 3600, () => {
     gather("lab", ["ann", "bob"])
     help = send("ann", "help\n").lines()
     expect 10 < help.size < 24 and help.all(line => line.size <= 80)
@@ -1160,7 +1147,7 @@ test "help fits a terminal, and quit closes the connection" with scenarios {
 
 test "a client that stops reading holds nobody up, and is dropped" with scenarios {
   with_server(() => {
-    begin_game("lab", ["ann", "bob"])
+    start_and_skip_opening(["ann", "bob"])
     _ = write_bytes("bob", "look\n".repeat(2000), 0s)
     expect send("ann", "grow f10\n").starts_with("\nann adds a cell at f10.\n")
 
@@ -1171,22 +1158,22 @@ test "a client that stops reading holds nobody up, and is dropped" with scenario
 
 test "another game is played out while clients stall in every way" with scenarios {
   with_server(() => {
-    begin_game("attic", ["deaf", "halfway", "endless", "gone"])
-    begin_game("lab", ["ann", "bob"])
+    start_and_skip_opening(["deaf", "halfway", "endless", "gone"], room: "attic")
+    start_and_skip_opening(["ann", "bob"])
     _ = write_bytes("deaf", "look\n".repeat(2000), 0s)
     _ = send("halfway", "grow f")
     _ = send("endless", "x".repeat(5000))
     close("gone")
 
-    play_to_the_end(["ann", "bob"])
+    _ = play_inlets(["ann", "bob"])
     expect send("cy", "rooms\n").ends_with("lab: bob, ann\n")
   })
 }
 
 test "a player who has typed half a line still hears the game, and can finish it later"
     with scenarios {
-  with_turn_seconds(3600, () => {
-    begin_game("lab", ["ann", "bob"])
+  with_server(turn_seconds: 3600, () => {
+    start_and_skip_opening(["ann", "bob"])
     expect send("bob", "inl") == ""
     wait(59m)
     _ = send("ann", "grow f10\n")
@@ -1199,7 +1186,7 @@ test "a player who has typed half a line still hears the game, and can finish it
 
 test "a player who is partway through an overlong line hears their game start, and stays in it"
     with scenarios {
-  with_turn_seconds(3600, () => {
+  with_server(turn_seconds: 3600, () => {
     gather("lab", ["ann", "bob"])
     _ = send("bob", "x".repeat(300))
     _ = send("ann", "start\n")
@@ -1252,16 +1239,16 @@ test "a client that's silent for an hour loses its place" with scenarios {
 }
 
 test "a player in a game can be silent for hours" with scenarios {
-  with_turn_seconds(3600, () => {
-    begin_game("lab", ["ann", "bob"])
+  with_server(turn_seconds: 3600, () => {
+    start_and_skip_opening(["ann", "bob"])
     wait(170m)  // Each of them misses a turn.
     expect last_line(send("ann", "inlet 7\n")) == "Waiting for bob."
   })
 }
 
 test "a player who waited hours for a slow opponent can start the next game" with scenarios {
-  with_turn_seconds(3600, () => {
-    begin_game("lab", ["ann", "bob"])
+  with_server(turn_seconds: 3600, () => {
+    start_and_skip_opening(["ann", "bob"])
     wait(2h)
     _ = send("ann", "leave\njoin lab ann\n")
     expect last_line(receive("bob")) == "Type start to begin."
@@ -1280,7 +1267,7 @@ type Spell =
 test "a client is dropped just when an hour has passed since its last line or game" (
   spells: [Spell; 4],
 ) with scenarios {
-  with_turn_seconds(3600, () => {
+  with_server(turn_seconds: 3600, () => {
     gather("lab", ["ann"])
     for spell in spells {
       match spell {
@@ -1308,9 +1295,9 @@ test "a client is dropped just when an hour has passed since its last line or ga
 }
 
 test "when the clock ends a game of hours, both players have an hour from then" with scenarios {
-  with_turn_seconds(3600, () => {
+  with_server(turn_seconds: 3600, () => {
     players = ["ann", "bob"]
-    begin_game("lab", players)
+    start_and_skip_opening(players)
     for _ in 0..3 {
       wait(59m)
       wait(1m)  // A long wait moves in jumps, which would blur the deadline.
@@ -1348,7 +1335,7 @@ fn during_shutdown<T: Owned>(act: concurrent fn() -> T) -> T {
 
 test "a shutdown doesn't hand the game to a player who was partway through a line" with scenarios {
   with_server(() => {
-    begin_game("lab", ["ann", "bob"])
+    start_and_skip_opening(["ann", "bob"])
     _ = send("bob", "gro")
     _ = during_shutdown(() => send("ann", "look\n"))
     expect receive("bob") == "The server is shutting down. Goodbye.\n"
@@ -1356,8 +1343,8 @@ test "a shutdown doesn't hand the game to a player who was partway through a lin
 }
 
 test "no clock runs during a shutdown" with scenarios {
-  with_turn_seconds(2, () => {
-    began = start_clock(["ann", "bob"])
+  with_server(turn_seconds: 2, () => {
+    began = start_game(["ann", "bob"])
 
     // Half a line keeps each connection open into the shutdown, and past the deadline.
     type_in("ann", "loo")
@@ -1403,7 +1390,7 @@ test "whatever players type around a shutdown, none is told that another left or
 ) with scenarios {
   with_server(() => {
     players = ["ann", "bob", "cy"]
-    begin_game("lab", players)
+    start_and_skip_opening(players)
     for i, player in players { _ = send(player, before[i].text) }
 
     heard = during_shutdown(() => tasks.map_index(3, i => {
