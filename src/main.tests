@@ -1,11 +1,11 @@
-// These tests run the real main on a simulated network and clock, so a wait takes no time and a
-// race can be repeated.
+// How a scene runs the real main on a simulated network and clock, where a wait takes no time and a
+// race can be repeated. The scenes themselves are in src/scenes, by topic.
 import tasks
 import server/scenarios { checkpoint, close, send_sigterm, wait, write_bytes, write_bytes_until }
 import ../test/printed_map { last_map }
 
 // With no `turn_seconds`, the server isn't given that option.
-fn with_server(turn_seconds: Int? = none, scenario: fn()) {
+pub fn with_server(turn_seconds: Int? = none, scenario: fn()) {
   var settings: List<Text> = ["--listen", "127.0.0.1:8090"]
   if turn_seconds is some(seconds) { settings += ["--turn-seconds", "{seconds}"] }
   scenarios.run(main, settings: settings.map(word => word[..]), scenario)
@@ -15,40 +15,40 @@ fn with_server(turn_seconds: Int? = none, scenario: fn()) {
 // A connection opens when its name is first used, and stays open.
 
 // Returns what arrives within a second, along with whatever was unread.
-fn send(connection: Str, text: Str) -> Text {
+pub fn send(connection: Str, text: Str) -> Text {
   write_bytes(connection, text, 1s).bytes().utf8_lossy()
 }
 
-fn receive(connection: Str) -> Text { send(connection, "") }
+pub fn receive(connection: Str) -> Text { send(connection, "") }
 
 // Each of these takes 100 ms at most, where `send` and `receive` can take a second. `type_in`
 // throws away whatever was unread.
-fn type_in(connection: Str, text: Str) { _ = write_bytes(connection, text, 0s) }
+pub fn type_in(connection: Str, text: Str) { _ = write_bytes(connection, text, 0s) }
 
-fn glance(connection: Str) -> Text { write_bytes(connection, "", 1ms).bytes().utf8_lossy() }
+pub fn glance(connection: Str) -> Text { write_bytes(connection, "", 1ms).bytes().utf8_lossy() }
 
 // Reads until this text comes, which it should within a turn of two seconds.
-fn read_until(connection: Str, text: Str) -> Text {
+pub fn read_until(connection: Str, text: Str) -> Text {
   reply = write_bytes_until(connection, "", 3s, so_far => so_far.bytes().contains(text))
   expect reply.bytes().contains(text)
   reply.bytes().utf8_lossy()
 }
 
 // Afterward, none of these has anything left to read.
-fn skip_news(connections: [Str]) {
+pub fn skip_news(connections: [Str]) {
   for connection in connections { _ = receive(connection) }
 }
 
 // A scene's time is in ms.
-fn wait_until(time: Int) {
+pub fn wait_until(time: Int) {
   expect scenarios.now() <= time
   wait(1ms * (time - scenarios.now()))
 }
 
-fn last_line(text: Str) -> Text { text.lines().last() else "" }
+pub fn last_line(text: Str) -> Text { text.lines().last() else "" }
 
 // The line before the one that ends this text by saying how much time is left.
-fn turn_line(text: Str) -> Text {
+pub fn turn_line(text: Str) -> Text {
   expect last_line(text).starts_with("You have ")
   text.lines().last_items(2)[0]
 }
@@ -56,27 +56,27 @@ fn turn_line(text: Str) -> Text {
 // ## Playing
 // Each player has a connection of the same name.
 
-fn gather(room: Str, players: [Str]) {
+pub fn gather(room: Str, players: [Str]) {
   for player in players { _ = send(player, "join {room} {player}\n") }
   skip_news(players)
 }
 
 // Returns when the game began, with its opening still unread.
-fn start_game(players: [Str], room: Str = "lab") -> Int {
+pub fn start_game(players: [Str], room: Str = "lab") -> Int {
   gather(room, players)
   began = scenarios.now()
   type_in(players[0], "start\n")
   began
 }
 
-fn start_and_skip_opening(players: [Str], room: Str = "lab") {
+pub fn start_and_skip_opening(players: [Str], room: Str = "lab") {
   _ = start_game(players, room)
   skip_news(players)
 }
 
 // The players choose open inlets, in this order, until the game ends or they've played this many
 // turns. Returns what the first of them read in each turn.
-fn play_inlets(players: [Str], turns: Int? = none) -> List<Text> {
+pub fn play_inlets(players: [Str], turns: Int? = none) -> List<Text> {
   var seen = send(players[0], "look\n"), heard = List<Text>()
   while not seen.contains("Game over: ") and heard.size != turns {
     mover = players[heard.size % players.size]
@@ -91,228 +91,25 @@ fn play_inlets(players: [Str], turns: Int? = none) -> List<Text> {
   heard
 }
 
-// ## Rooms
+// Sends text, and reads on for as long as the game is waiting for a computer player.
+pub fn send_and_await_bots(connection: Str, text: Str) -> Text {
+  var seen = send(connection, text)
+  while ["easy", "hard"].any(level => last_line(seen).starts_with("Waiting for {level}")) {
+    news = receive(connection)
+    expect news != ""
+    seen += news
+  }
 
-test "a room hears who comes and goes, and other rooms don't" with scenarios {
-  with_server(() => {
-    expect receive("ann").starts_with("Welcome to Copper in a Dish.")
-    expect send("ann", "join lab ann\r\n")
-      == "ann joins lab. Here now: ann.\nWait for another player.\n"
-    gather("attic", ["cy"])
-
-    _ = send("bob", "join lab bob\n")
-    expect receive("ann") == "bob joins lab. Here now: ann, bob.\nType start to begin.\n"
-    close("bob")
-    expect receive("ann") == "bob leaves.\n"
-    expect receive("cy") == ""
-  })
+  seen
 }
 
-test "a client has one place, under a name of its own" with scenarios {
-  with_server(() => {
-    gather("lab", ["ann"])
-    expect send("ann", "join attic ann\n") == "Refused: You're already in a room.\n"
-    expect send("bob", "join lab ANN\n").ends_with("Refused: Someone in that room has that name.\n")
-  })
-}
+// ## Starting up
 
-test "of five who join at once, four get in" with scenarios {
-  with_server(() => {
-    replies = simulate(only: [], () => tasks.map_index(5, i => send("p{i}", "join lab p{i}\n")))
-    expect replies.count(reply => reply.ends_with("Refused: That room is full.\n")) == 1
-  })
-}
-
-test "the list has the rooms that can be joined, and an empty room is gone" with scenarios {
-  with_server(() => {
-    start_and_skip_opening(["ann", "bob"], room: "busy")
-    gather("lab", ["cy", "di"])
-    gather("attic", ["ed"])
-    gather("full", ["p1", "p2", "p3", "p4"])
-    expect send("ann", "rooms\n") == "attic: ed\nlab: cy, di\n"
-
-    expect send("ed", "leave\nrooms\n") == "You leave attic.\nlab: cy, di\n"
-    expect send("ed", "leave\n").starts_with("Refused: Join a room first")
-    expect send("ed", "join lab ed\n").starts_with("ed joins lab. Here now: cy, di, ed.")
-  })
-}
-
-// ## Games
-
-test "a game needs a room and two players, and can't be joined once it starts" with scenarios {
-  with_server(() => {
-    expect send("ann", "start\n").ends_with("Refused: Join a room first: join ROOM NAME\n")
-    gather("lab", ["ann"])
-    expect send("ann", "start\n") == "Refused: A game needs at least two players.\n"
-    expect send("ann", "grow f10\n").starts_with("Refused: No game is under way.")
-
-    gather("lab", ["bob"])
-    expect last_line(send("bob", "start\n")) == "Waiting for ann."
-    expect turn_line(receive("ann")).starts_with("Your turn, ann (a):")
-    expect send("bob", "start\n") == "Refused: That room's game has already started.\n"
-    expect send("cy", "join lab cy\n").ends_with("Refused: That room's game has already started.\n")
-  })
-}
-
-test "looking, asking for a hint and moving each need a room, and a game in it" with scenarios {
-  with_server(() => {
-    lines = ["look", "look 3", "hint", "grow f10", "baffle c4", "inlet 3"]
-    _ = receive("ann")
-    for line in lines {
-      expect send("ann", "{line}\n") == "Refused: Join a room first: join ROOM NAME\n"
-    }
-
-    gather("lab", ["ann"])
-    for line in lines {
-      expect send("ann", "{line}\n") == "Refused: No game is under way. Type start to begin one.\n"
-    }
-  })
-}
-
-test "everyone sees the forecast before the release, and the new dish after it" with scenarios {
-  with_server(() => {
-    start_and_skip_opening(["ann", "bob"])
-    mine = send("ann", "inlet 7\n").lines()
-    theirs = receive("bob").lines()
-
-    expect mine[1..3]
-      == ["ann chooses inlet 7.", "Before the release, the chances from inlet 7 are:"]
-    expect mine[4].ends_with("a: ann, 1 cell") and mine[5].ends_with(" 79% chance")
-    expect mine[23..26].all(line => line.starts_with("A particle from inlet 7 sticks to "))
-    expect mine[27] == "Turn 2 of 24. The chances from any open inlet are:"
-    expect mine[..48] == theirs[..48]
-    expect mine[48..] == ["Waiting for bob."] and theirs[48].starts_with("Your turn, bob (b):")
-  })
-}
-
-test "a player can look at any open inlet's chances, without using a turn" with scenarios {
-  with_server(() => {
-    start_and_skip_opening(["ann", "bob"])
-    expect send("bob", "look\n").count(" 50% chance") == 2
-
-    preview = send("ann", "look 7\n")
-    expect preview.starts_with("\nTurn 1 of 24. The chances from inlet 7 are:\n")
-    expect turn_line(preview).starts_with("Your turn")
-    expect receive("bob") == ""
-    expect send("ann", "inlet 7\n").lines()[3..23] == preview.lines()[2..22]
-  })
-}
-
-test "a player can look at an inlet's chances on another's turn" with scenarios {
-  with_server(() => {
-    start_and_skip_opening(["ann", "bob"])
-    lines = send("bob", "look 3\n").lines()
-    expect lines[1] == "Turn 1 of 24. The chances from inlet 3 are:"
-    expect lines[2..22] == send("ann", "look 3\n").lines()[2..22]
-    expect lines[22..] == ["Waiting for ann."]
-  })
-}
-
-test "a player who leaves a game can't come back to it" with scenarios {
-  with_server(() => {
-    start_and_skip_opening(["ann", "bob", "cy"])
-    expect send("bob", "leave\njoin lab bob\n")
-      == "You leave lab.\nRefused: That room's game has already started.\n"
-    expect last_line(send("ann", "inlet 1\n")) == "Waiting for cy."
-  })
-}
-
-test "a refused move is told only to its player, who keeps the turn" with scenarios {
-  with_server(() => {
-    start_and_skip_opening(["ann", "bob"])
-    expect send("bob", "grow n10\n") == "Refused: It isn't your turn.\n"
-    expect send("ann", "grow n10\n")
-      == "Refused: A new cell has to share a side with your crystal.\n"
-    expect send("ann", "baffle l1 l3\nbaffle l1 m2\n").contains("Refused: It isn't your turn.")
-    _ = receive("bob")
-
-    expect send("bob", "baffle m2\n")
-      == "Refused: That baffle would cut an inlet off from every crystal.\n"
-    expect receive("ann") == ""
-    expect send("bob", "baffle c4\n").starts_with("\nbob sets a baffle at c4.\n")
-  })
-}
-
-test "a move out of turn is refused for that, whatever else is wrong with it" with scenarios {
-  with_server(() => {
-    start_and_skip_opening(["ann", "bob"])
-    for (move, reason) in [
-      ("baffle c4 c7", "A baffle is 1 to 3 spots in one row or column."),
-      ("baffle c4 d5", "A baffle is 1 to 3 spots in one row or column."),
-      ("grow a1", "That's outside the dish."),
-    ] {
-      expect send("ann", "{move}\n") == "Refused: {reason}\n"
-      expect send("bob", "{move}\n") == "Refused: It isn't your turn.\n"
-    }
-  })
-}
-
-test "when everyone moves at once, the turns still go in order" with scenarios {
-  with_server(() => {
-    players = ["ann", "bob", "cy"]
-    start_and_skip_opening(players)
-    replies = simulate(only: [], () => tasks.map(players, player => send(player, "inlet 1\n")))
-
-    movers = replies[0].lines().filter_map(line => line.strip_suffix(" chooses inlet 1."))
-    expect movers.size >= 1 and movers == players[..movers.size]
-  })
-}
-
-test "a game is played to its end, and someone else opens the next" with scenarios {
-  with_server(() => {
-    start_and_skip_opening(["ann", "bob"])
-    _ = send("ann", "grow f10\n")
-    heard = play_inlets(["bob", "ann"])
-    (seen, turns) = (heard[heard.size - 1], 1 + heard.size)
-    expect seen.contains(
-      if turns == 24 { "that was the last turn" } else { "every inlet is covered" }
-    )
-    expect seen.ends_with("Type start to play again.\n")
-    expect send("ann", "start\n").contains("The order of play is bob, ann.")
-  })
-}
-
-test "in a room's second game, each player has their new seat's turn and crystal" with scenarios {
-  with_server(() => {
-    start_and_skip_opening(["ann", "bob", "cy"])
-    _ = play_inlets(["ann", "bob", "cy"])
-
-    opening = send("ann", "start\n")
-    expect opening.starts_with(
-      "The game begins. The order of play is bob, cy, ann.\n\nTurn 1 of 24."
-    )
-    expect ["a: bob, 1 cell", "b: cy, 1 cell", "c: ann, 1 cell"].all(line => opening.contains(line))
-    expect last_line(opening) == "Waiting for bob."
-    expect send("ann", "grow j6\n") == "Refused: It isn't your turn.\n"
-    expect turn_line(receive("bob")).starts_with("Your turn, bob (a):")
-
-    // Bob had the seed at m12, and now has the one at j7.
-    expect send("bob", "grow n12\n")
-      == "Refused: A new cell has to share a side with your crystal.\n"
-    grown = send("bob", "grow j6\n").lines()
-    expect grown[1] == "bob adds a cell at j6." and grown[4].ends_with("a: bob, 2 cells")
-    expect turn_line(receive("cy")).starts_with("Your turn, cy (b):")
-
-    close("cy")
-    news = receive("ann")
-    expect news.contains("b: cy (left)") and turn_line(news).starts_with("Your turn, ann (c):")
-    expect send("ann", "baffle c4 e4\n").starts_with("\nann sets a baffle from c4 to e4.\n")
-    expect turn_line(receive("bob")).starts_with("Your turn, bob (a):")
-  })
-}
-
-test "a game goes on without a player who disconnects, until one is left" with scenarios {
-  with_server(() => {
-    start_and_skip_opening(["ann", "bob", "cy"])
-    close("ann")
-    news = receive("bob")
-    expect news.starts_with("ann leaves.\n") and news.contains("a: ann (left), 0 cells")
-    expect turn_line(news).starts_with("Your turn, bob (b):")
-
-    close("bob")
-    expect receive("cy").ends_with(
-      "Game over: everyone else has left.\ncy wins with 1 cell. Type start to play again.\n"
-    )
+test "a turn's time is 1 to 3600 seconds" with scenarios {
+  scenarios.run(main, autostart: false, () => {
+    seconds = each("0", "3601", "soon", "-1", "1.5", "2s")
+    result = scenarios.run_command("--listen 127.0.0.1:8090 --turn-seconds {seconds}")
+    expect result.exit_code == 2 and result.stdout == ""
   })
 }
 
@@ -325,14 +122,6 @@ test "a player who never moves doesn't keep the other from playing on" with scen
     wait(200s)
     expect receive("ann").contains("Your turn, ann (a):")
     expect send("ann", "inlet 7\n").starts_with("\nann chooses inlet 7.\n")
-  })
-}
-
-test "a turn's time is 1 to 3600 seconds" with scenarios {
-  scenarios.run(main, autostart: false, () => {
-    seconds = each("0", "3601", "soon", "-1", "1.5", "2s")
-    result = scenarios.run_command("--listen 127.0.0.1:8090 --turn-seconds {seconds}")
-    expect result.exit_code == 2 and result.stdout == ""
   })
 }
 
@@ -968,18 +757,6 @@ test "of two who add or dismiss a computer player at once, only one can" with sc
     expect receive("cy")
       == "easy1 joins lab. Here now: ann, bob, cy, easy1.\nType start to begin.\neasy1 leaves.\n"
   })
-}
-
-// Sends text, and reads on for as long as the game is waiting for a computer player.
-fn send_and_await_bots(connection: Str, text: Str) -> Text {
-  var seen = send(connection, text)
-  while ["easy", "hard"].any(level => last_line(seen).starts_with("Waiting for {level}")) {
-    news = receive(connection)
-    expect news != ""
-    seen += news
-  }
-
-  seen
 }
 
 // Makes the move that's hinted first, and returns what follows.
