@@ -34,7 +34,9 @@ pub type Dish {
   claim every spot: Spot { is_rooted(@cells, @seeds, spot) }
 
   // **No open inlet is cut off from every crystal.**
-  claim cuts_off_no_inlet(@cells, @cells)
+  claim every inlet: Inlet {
+    if @cells[spot_of(inlet)] is :empty { feeds_a_crystal(@cells, inlet) }
+  }
 
 pub spec fn is_rooted(cells: [Cell], seeds: [Spot], spot: Spot) -> Bool {
   cells.size == spot_count
@@ -47,7 +49,8 @@ pub spec fn crystal_of(cells: [Cell], owner: Seat) -> [Bool] {
   cells.map(cell => cell == :crystal(owner))
 }
 
-// Each inlet that was open before leads to a crystal after, which it can't if it's under glass.
+// A change leaves each inlet that was open leading to a crystal. The cells from before say which
+// were open, since in those from after, an inlet under new glass would pass for a closed one.
 pub spec fn cuts_off_no_inlet(before: [Cell], after: [Cell]) -> Bool {
   before.size == spot_count and every inlet: Inlet {
     if before[spot_of(inlet)] is :empty { feeds_a_crystal(after, inlet) }
@@ -104,7 +107,11 @@ pub fn Dish.new(players: PlayerCount) -> Dish {
     if cells[spot] is :crystal(owner) { paths.leads_to_itself(crystal_of(cells, owner), spot) }
   }
 
-  if not feeds_open_inlets(cells, cells) { panic("a dish without glass is all one pool") }
+  // A new dish has no earlier cells, so its own say which inlets are open.
+  if not feeds_open_inlets(before: cells, after: cells) {
+    panic("a dish without glass is all one pool")
+  }
+
   Dish { cells, seeds }
 }
 

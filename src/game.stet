@@ -105,24 +105,29 @@ pub spec fn entry_after(move: Move) -> Entry {
   if move is :inlet(inlet) { :only(inlet) } else { :any_inlet }
 }
 
-// ## Turns
+// ## The rules of a release
 
-pub spec fn Game.is_over(self) -> Bool {
-  @turn >= 24
-    or every inlet: Inlet { @dish.cells[spot_of(inlet)] is not :empty }
-    or @players.count(player => not player.has_left) < 2
-}
-
-// Play has passed over every turn from this one on whose player has left, and over no other.
-pub spec fn Game.has_skipped_from(self, first: Int) -> Bool {
-  @turn >= first
-    and every skipped in first..@turn { @players[skipped % @players.size].has_left }
-    and (@is_over() or not @players[@turn % @players.size].has_left)
-}
-
-// The turn that's under way has all of its time, counted from this moment.
-pub spec fn Game.has_begun_turn(self, before: Game, now: MonotonicTime) -> Bool {
-  @turn_time == before.turn_time and @deadline == now + @turn_time
+// What every turn with a release promises, whether it was played or missed. `earlier` is the dish
+// as the turn began.
+pub spec fn Game.has_released(self, earlier: Dish, report: Report) -> Bool {
+  // **The report has the forecast for the very dish and inlets that the particles then met.**
+  identical(report.prospects, forecast(report.dish, report.entry))
+    and is_release(report.dish, report.entry, report.catches)
+    // **A crystal is shown with no chance just if the particles can't reach it,** and then it
+    // doesn't grow.
+    and report.prospects.size == @players.size
+    and every seat in 0..report.prospects.size {
+      (report.prospects[seat] is none) == not can_reach(report.dish, report.entry, seat)
+    }
+    and every seat in 0..report.prospects.size {
+      if report.prospects[seat] is none { @has_gained_nothing(seat, report) }
+    }
+    // **Nothing sticks to a crystal that has turned to glass.**
+    and @has_revived_none(earlier, report)
+    // **After the release, leavers' crystals turn to glass,** and nothing else changes.
+    and @has_glassed(with_catches(report.dish.cells, report.catches), report.glassing)
+    // **Nobody who stays ever loses a cell.**
+    and @keeps_all_but_leavers(earlier)
 }
 
 // The dish has these cells, except that the crystals that `turned` are glass. Each of those was a
@@ -168,6 +173,26 @@ pub spec fn Game.has_revived_none(self, earlier: Dish, report: Report) -> Bool {
         and not @dish.has_crystal(seat)
     }
   }
+}
+
+// ## Turns
+
+pub spec fn Game.is_over(self) -> Bool {
+  @turn >= 24
+    or every inlet: Inlet { @dish.cells[spot_of(inlet)] is not :empty }
+    or @players.count(player => not player.has_left) < 2
+}
+
+// Play has passed over every turn from this one on whose player has left, and over no other.
+pub spec fn Game.has_skipped_from(self, first: Int) -> Bool {
+  @turn >= first
+    and every skipped in first..@turn { @players[skipped % @players.size].has_left }
+    and (@is_over() or not @players[@turn % @players.size].has_left)
+}
+
+// The turn that's under way has all of its time, counted from this moment.
+pub spec fn Game.has_begun_turn(self, before: Game, now: MonotonicTime) -> Bool {
+  @turn_time == before.turn_time and @deadline == now + @turn_time
 }
 
 pub fn Game.ending(self) -> Ending? {
@@ -218,66 +243,38 @@ pub fn Game.play(edit self, seat: Seat, move: Move, now: MonotonicTime, edit rng
     == ((old self).to_move() == seat and is_in_time and is_legal(old @dish, seat, move))
   claim if fails { identical(self, old self) }
 
-  // **The turn goes to the next player who's still there.**
+  // **The next player who's still there has a whole turn.**
   claim if succeeds {
-    @has_skipped_from(old @turn + 1)
-      and @players == (old @players).with_item_at(seat, Player {
-        ..(old @players)[seat],
-        missed_last_turn: false,
-      })
+    @has_skipped_from(old @turn + 1) and @has_begun_turn(old self, now)
   }
 
-  claim if succeeds { @has_begun_turn(old self, now) }
+  claim if succeeds {
+    @players == (old @players).with_item_at(seat, Player {
+      ..(old @players)[seat],
+      missed_last_turn: false,
+    })
+  }
 
-  // **A move does just what was asked.**
+  // **A move does just what was asked,** and the particles enter the dish as it left it.
   claim if succeeds {
     result.dish.cells == cells_after(old @dish, seat, move) and result.entry == entry_after(move)
-  }
-
-  // **The report has the forecast for the very dish and inlets that the release then uses.**
-  claim if succeeds {
-    identical(result.prospects, forecast(result.dish, result.entry))
   }
 
   claim before particles.release(board, entry, _) {
     board.cells == cells_after(old @dish, seat, move) and entry == entry_after(move)
   }
 
-  claim if succeeds { is_release(result.dish, result.entry, result.catches) }
+  // **The release keeps every rule of a release.**
+  claim if succeeds { @has_released(old @dish, result) }
 
-  // **Then leavers' crystals turn to glass,** and nothing else changes.
-  claim if succeeds {
-    @has_glassed(with_catches(result.dish.cells, result.catches), result.glassing)
-  }
-
-  // **It's the very forecast that a preview of the move had.**
+  // **A preview of the move had the report's very forecast,** and each particle that it counted
+  // does enter.
   claim if succeeds {
     identical(result.prospects, preview(old @dish, seat, move).prospects)
   }
 
-  // **Every particle that the preview counted does enter.**
   claim if succeeds {
     result.catches.size >= preview(old @dish, seat, move).fewest_particles
-  }
-
-  // It shows no chance for just the crystals that those particles can't reach.
-  claim if succeeds {
-    result.prospects.size == @players.size and every other in 0..result.prospects.size {
-      (result.prospects[other] is none) == not can_reach(result.dish, result.entry, other)
-    }
-  }
-
-  // **Nobody who stays ever loses a cell.**
-  claim @keeps_all_but_leavers(old @dish)
-
-  // **Nothing sticks to a crystal that has turned to glass.**
-  claim if succeeds { @has_revived_none(old @dish, result) }
-
-  // A crystal that's reported to have no chance doesn't grow in the release that follows.
-  claim if succeeds {
-    every other in 0..result.prospects.size {
-      if result.prospects[other] is none { @has_gained_nothing(other, result) }
-    }
   }
 
   @check_turn(seat, now)
@@ -295,30 +292,19 @@ pub fn Game.miss_turn(edit self, seat: Seat, now: MonotonicTime, edit rng: Rng) 
   // **A computer player never runs out of time.**
   proved require @players[seat].level is none
 
-  // The player stays, and the next one who's still there has a whole turn.
+  // **The next player who's still there has a whole turn,** and this one stays.
+  claim @has_skipped_from(old @turn + 1) and @has_begun_turn(old self, now)
   claim @players
     == (old @players).with_item_at(seat, Player { ..(old @players)[seat], missed_last_turn: true })
-  claim @has_skipped_from(old @turn + 1) and @has_begun_turn(old self, now)
 
-  // **The release is like any other,** into the dish as it stood and with the report's forecast.
+  // **The particles enter the dish as it stood,** at any open inlet.
   claim identical(result.dish, old @dish) and result.entry == :any_inlet
-  claim identical(result.prospects, forecast(result.dish, result.entry))
   claim before particles.release(board, entry, _) {
     identical(board, old @dish) and entry == :any_inlet
   }
 
-  claim is_release(result.dish, result.entry, result.catches)
-  claim @has_glassed(with_catches(result.dish.cells, result.catches), result.glassing)
-  claim @keeps_all_but_leavers(old @dish) and @has_revived_none(old @dish, result)
-
-  // It shows no chance for just the crystals that particles can't reach, and those don't grow.
-  claim result.prospects.size == @players.size and every other in 0..result.prospects.size {
-    (result.prospects[other] is none) == not can_reach(result.dish, result.entry, other)
-  }
-
-  claim every other in 0..result.prospects.size {
-    if result.prospects[other] is none { @has_gained_nothing(other, result) }
-  }
+  // **The release keeps every rule of a release.**
+  claim @has_released(old @dish, result)
 
   @players[seat].missed_last_turn = true
   @finish_turn(copy @dish, :any_inlet, now, edit rng)
