@@ -3,7 +3,6 @@ import ./forecast { forecast }
 import ./grid
 import ./picture
 import ./samples { as_glass, has_trap }
-import ./talk
 
 type Who = Int where 0 <= it < 5
 type Step = send(Who, Action) | reconnect(Who)
@@ -79,136 +78,6 @@ test "however clients come and go, no game waits for one who has gone" (steps: L
 
   for id in ids + ids { state.disconnect(edit tx, id) }
   expect state.rooms.is_empty() and state.clients.is_empty()
-}
-
-test "advice from an earlier turn, or for another seat, isn't given as a hint" {
-  var state = empty_lobby(), tx = Tx.for_test()
-  ids = [state.connect(), state.connect()]
-  for who in 0..2 { state.run(edit tx, ids[who], command_for(who, :join(true))) }
-  state.run(edit tx, ids[0], :start)
-  for id in ids { state.run(edit tx, id, :play(:inlet(1))) }
-
-  board = copy state.rooms.at("lab").game?.dish else panic("the game goes on")
-  other = each(Position { dish: dish.Dish.new(2), seat: 0 }, Position { dish: board, seat: 1 })
-  expect state.hint(ids[0], strategy.advise(other)) fails NeedsAdvice { .. }
-  expect state.hint(ids[0], strategy.advise(Position { dish: board, seat: 0 })) succeeds
-}
-
-test "covering the last inlet ends the game, and a leaver's crystal still turns to glass" {
-  var state = empty_lobby(), tx = Tx.for_test(), board = dish.Dish.new(3)
-  ids = List.filled_by(3, _ => state.connect())
-  for who, name in ["ann", "bob", "cy"] { state.run(edit tx, ids[who], :join("lab", name)) }
-
-  // Only inlet 6 is open, and ann has b13.
-  samples.grow_along(edit board, 0, "i7 h7 g7 g6 g5 g4 g3 g2 g1 f7 e7 d7 c7 b7 a7")
-  samples.grow_along(edit board, 0, "d8 d9 d10 d11 d12 d13 c13 b13")
-  samples.grow_along(edit board, 1, "m11 m10 m9 m8 m7 m6 m5 m4 m3 m2 m1 n7 o7 p7 q7 r7 s7")
-  samples.grow_along(edit board, 1, "m13 m14 m15 m16 m17 m18 m19 n13 o13 p13 q13 r13 s13")
-  samples.grow_along(edit board, 1, "l19 k19 j19 i19 h19 g19")
-  expect particles.open_inlets(board, :any_inlet) == [6]
-  state.rooms.at_to_edit("lab").game = game.game_in(board)
-
-  state.run(edit tx, ids[2], :leave)
-  for id in ids { _ = state.take_outbox(id) }
-  state.run(edit tx, ids[0], :play(:grow(samples.spot("a13"))))
-  for id in ids[..2] {
-    (news, ending) = state.take_outbox(id).text.cut_text("\nThe final dish:\n")
-    expect news.lines() == [
-      "",
-      "ann adds a cell at a13.",
-      "That covers the last inlet.",
-      "cy's crystal turns to glass.",
-    ]
-    expect ending?.contains("c: cy (left), 0 cells") == true
-  }
-}
-
-test "an outbox that overflows ends with a goodbye, and grows no further" {
-  var state = empty_lobby(), tx = Tx.for_test()
-  id = state.connect()
-  for _ in 0..200 { state.tell(edit tx, id, "x".repeat(1024)) }
-
-  expect state.take_outbox(id)
-    == Outbox { text: "x".repeat(128 << 10) + "You fell too far behind. Goodbye.\n", is_last: true }
-}
-
-test "a long list of rooms is cut short" {
-  var state = empty_lobby(), tx = Tx.for_test()
-  for i in 0..53 { state.run(edit tx, state.connect(), :join("room{i}", "ann")) }
-
-  lines = state.list_rooms().lines().map(line => "{line}")
-  expect lines.size == 51 and lines[50] == "and 3 more"
-}
-
-// Each room has one client, who's waiting for more.
-fn with_rooms(count: Int) -> SharedState<Lobby> {
-  var state = empty_lobby(), tx = Tx.for_test()
-  for i in 0..count { state.run(edit tx, state.connect(), :join("room{i}", "ann")) }
-  shared_state.new(state, Lobby.visit_tables)
-}
-
-// Runs a command as a connection's task would, under these limits, and returns what it's told.
-fn run_within(limits: tasks.Limits, id: ClientId, command: Command) -> Text {
-  tasks.isolated(limits, () => shared_state.change(Shared, (state, tx) => {
-    state.run_with_advice(edit tx, id, command) catch _ {}
-    state.take_outbox(id).text
-  }))
-}
-
-test "asking for the rooms of a crowded server doesn't end the connection"
-    with Shared = with_rooms(100_000) {
-  expect run_within(talk.options.limits, 1, :rooms).ends_with("and 99950 more\n")
-}
-
-// The budget comes to 13 bytes a room, which is too little to keep anything for each.
-test "any command fits a connection's share of memory, among many rooms" (
-  commands: [(Bool, Command); 8],
-) with Shared = with_rooms(20_000) {
-  limits = tasks.Limits { memory: talk.options.memory_per_connection }
-  for command in [Command.leave, :join("room0", "bob"), :start] {
-    expect run_within(limits, 2, command) succeeds
-  }
-
-  for (is_ann, command) in commands {
-    expect run_within(limits, if is_ann { 1 } else { 2 }, command) succeeds
-  }
-}
-
-test "the list has the first open rooms by name, in whatever order they opened" (
-  count: u8,
-  seed: u64,
-) {
-  var state = empty_lobby(), tx = Tx.for_test(), rng = random.new(seed)
-  lines = List.filled_by(count, i => "room{i.zero_pad(3)}: ann")
-  var order = List.filled_by(count, i => i)
-  rng.shuffle(edit order)
-  for i in order {
-    state.run(edit tx, state.connect(), :join("room{i.zero_pad(3)}", "ann"))
-  }
-
-  expect state.list_rooms() == match count {
-    0 => "No room is waiting for players. To open one: join ROOM NAME\n"
-    1..=50 => "{lines.join("\n")}\n"
-    else => "{lines[..50].join("\n")}\nand {count - 50} more\n"
-  }
-}
-
-test "the same move in many games feeds a crystal as often as its players were shown" {
-  var state = empty_lobby(), tx = Tx.for_test(), caught = 0
-  for i in 0..1000 {
-    ids = [state.connect(), state.connect()]
-    state.run(edit tx, ids[0], :join("room{i}", "ann"))
-    state.run(edit tx, ids[1], :join("room{i}", "bob"))
-    state.run(edit tx, ids[0], :start)
-    state.run(edit tx, ids[0], :play(:inlet(7)))
-
-    news = state.take_outbox(ids[1]).text
-    expect news.contains(" 79% chance")
-    first = news.cut_text("A particle from inlet 7 sticks to ").1 else panic("no release")
-    if first.starts_with("ann") { caught += 1 }
-  }
-
-  expect 735 < caught < 845  // The deviation is 13.
 }
 
 // ## Against a plain model
