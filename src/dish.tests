@@ -1,4 +1,4 @@
-import ./samples { grow_along, spot, spots }
+import ./samples { cover_inlet_1, grow_along, spot, spots, walled_in }
 
 test "each player starts with one cell" {
   players = each(2, 3, 4)
@@ -48,8 +48,7 @@ test "a baffle can't cover an inlet, or close the last gap around one" {
 }
 
 test "glass can wall in one crystal, but not the last that's in reach" {
-  var dish = Dish.new(2)
-  dish.set_baffle(spots("f10 h10 g9 g11"))
+  var dish = walled_in()
   dish.set_baffle(spots("l10 n10 m9"))
   expect dish.set_baffle(spots("m11")) fails :cuts_off_inlet
 }
@@ -57,12 +56,12 @@ test "glass can wall in one crystal, but not the last that's in reach" {
 test "glass can split the dish, if each half has a crystal" {
   var dish = Dish.new(2)
   dish.set_baffle(List.filled_by(grid.side, row => grid.at(9, row)))
-  expect dish.set_baffle(spots("f10 h10 g9 g11")) fails :cuts_off_inlet
+  expect samples.wall_in_first_seed(edit dish) fails :cuts_off_inlet
 }
 
 test "an inlet that a crystal covers isn't cut off" {
   var dish = Dish.new(2)
-  grow_along(edit dish, 1, "m9 m8 m7 m6 m5 m4 m3 m2 m1")
+  cover_inlet_1(edit dish)
   dish.set_baffle(spots("l1"))
 }
 

@@ -1,7 +1,7 @@
 import random
 import ./dish { Cell, PlayerCount }
 import ./particles { Catch }
-import ./samples { cluttered, grow_along, spot, spots }
+import ./samples { cluttered, cover_inlet_1, grow_along, spot, spots, walled_in }
 
 fn chances_of(dish: Dish, entry: Entry) -> List<F64> {
   forecast(dish, entry).map(prospect => prospect?.chance else 0.0)
@@ -27,9 +27,7 @@ test "the end of a long branch is hungriest, and starves a short branch beside i
 }
 
 test "a crystal has no chance if glass walls it in" {
-  var dish = Dish.new(2)
-  dish.set_baffle(spots("f10 h10 g9 g11"))
-  expect forecast(dish, :any_inlet)[0] is none
+  expect forecast(walled_in(), :any_inlet)[0] is none
 }
 
 test "a crystal has no chance if every way to it touches another crystal first" {
@@ -50,7 +48,7 @@ test "a crystal can have no chance from one inlet, and some from another" {
 
 test "nobody has a chance at an inlet that's covered" {
   var dish = Dish.new(2)
-  grow_along(edit dish, 1, "m9 m8 m7 m6 m5 m4 m3 m2 m1")
+  cover_inlet_1(edit dish)
   expect forecast(dish, :only(1)).all(prospect => prospect is none)
 }
 

@@ -1,12 +1,10 @@
 import ./dish { PlayerCount }
 import ./narration
-import ./samples { as_glass, grow_along, has_trap, new_game, outset, spot, spots }
-
-const names: List<Text> = ["ann", "bob", "cy", "di"]
+import ./samples { as_glass, cover_inlet_1, grow_along, has_trap, new_game, outset, spot, spots }
 
 // Lets other modules' tests take up a game part of the way through.
 pub fn game_in(take board: Dish, turn: Size = 0) -> Game {
-  var game = new_game(names[..board.seeds.size])
+  var game = new_game(board.seeds.size)
   game.dish = board
   game.turn = turn
   game
@@ -18,7 +16,7 @@ fn Game.choose_an_inlet(edit self, edit rng: Rng) {
 }
 
 test "a turn is a move and then three particles" {
-  var game = new_game(names[..2]), rng = random.new(1)
+  var game = new_game(2), rng = random.new(1)
   expect game.play(1, :inlet(1), outset, edit rng) fails Refusal.not_your_turn
 
   report = game.play(0, :grow(spot("f10")), outset, edit rng)
@@ -28,7 +26,7 @@ test "a turn is a move and then three particles" {
 }
 
 test "a move is in time until the deadline, and a missed turn has a release" {
-  var game = new_game(names[..2]), rng = random.new(1)
+  var game = new_game(2), rng = random.new(1)
   _ = game.play(0, :inlet(1), outset + 120s - 1us, edit rng)
   deadline = outset + 240s - 1us
   expect game.play(1, :inlet(1), deadline, edit rng) fails Refusal.not_your_turn
@@ -50,14 +48,14 @@ test "a computer player's move is never late, and the next turn has its full tim
 }
 
 test "a chosen inlet is used for one release" {
-  var game = new_game(names[..2]), rng = random.new(1)
+  var game = new_game(2), rng = random.new(1)
   expect game.play(0, :inlet(7), outset, edit rng).catches.map(caught => caught.inlet) == [7, 7, 7]
   expect game.play(1, :baffle(spot("j2"), spot("j2")), outset, edit rng).entry == :any_inlet
 }
 
 test "a covered inlet can't be chosen" {
-  var game = new_game(names[..2]), rng = random.new(1)
-  grow_along(edit game.dish, 1, "m9 m8 m7 m6 m5 m4 m3 m2 m1")
+  var game = new_game(2), rng = random.new(1)
+  cover_inlet_1(edit game.dish)
   expect game.play(0, :inlet(1), outset, edit rng) fails Refusal.inlet_covered
 }
 
@@ -70,7 +68,7 @@ test "a baffle is short and straight, and its ends come in either order" {
 }
 
 test "the turns of a player who left are skipped, and the last one left wins" {
-  var game = new_game(names[..3]), rng = random.new(1)
+  var game = new_game(3), rng = random.new(1)
   grow_along(edit game.dish, 0, "j6 j5 j4 j3 i3 h3 g3 f3")
   _ = game.leave(0, outset)
   for seat in [1, 2, 1] {
@@ -84,7 +82,7 @@ test "the turns of a player who left are skipped, and the last one left wins" {
 }
 
 test "one who leaves on another's turn is glass when that ends, however it does" {
-  var game = new_game(names), rng = random.new(1)
+  var game = new_game(4), rng = random.new(1)
   expect game.leave(3, outset) == Glassing {} and game.dish == Dish.new(4)
 
   (glassing, expected): (Glassing, List<Seat>) = match each("move", "miss", "leave") {
@@ -99,13 +97,13 @@ test "one who leaves on another's turn is glass when that ends, however it does"
 }
 
 test "a leaving that ends the game turns no crystal to glass, even an earlier leaver's" {
-  var game = new_game(names[..3])
+  var game = new_game(3)
   expect game.leave(2, outset) == Glassing {} and game.leave(each(0, 1), outset) == Glassing {}
   expect game.ending() == :others_left and game.dish == Dish.new(3)
 }
 
 test "a crystal is glass in the final dish if its player left during the last turn" {
-  var game = new_game(names[..3]), rng = random.new(1)
+  var game = new_game(3), rng = random.new(1)
   game.turn = 23
   _ = game.leave(0, outset)
   expect game.play(2, :inlet(1), outset, edit rng).glassing == Glassing { turned: [0] }
@@ -113,7 +111,7 @@ test "a crystal is glass in the final dish if its player left during the last tu
 }
 
 test "a leaver's crystal that an inlet needs stays until that inlet is covered" {
-  var game = new_game(names[..3]), rng = random.new(1)
+  var game = new_game(3), rng = random.new(1)
   grow_along(edit game.dish, 0, "j6 j5 k5 l5 m5 m4 m3 m2 l2 l1")
   expect game.leave(0, outset) == Glassing { stayed: [0] }
   expect game.play(1, :inlet(4), outset, edit rng).glassing == Glassing { stayed: [0] }
@@ -126,7 +124,7 @@ test "a leaver's crystal that an inlet needs stays until that inlet is covered" 
 }
 
 test "if an inlet needs one of two leavers' crystals, the later one stays" {
-  var game = new_game(names)
+  var game = new_game(4)
   game.dish.set_baffle(List.filled_by(grid.side, column => grid.at(column, 9)))
   expect game.leave(1, outset) == Glassing {}
   expect game.leave(0, outset) == Glassing { turned: [0], stayed: [1] }
@@ -134,7 +132,7 @@ test "if an inlet needs one of two leavers' crystals, the later one stays" {
 }
 
 test "a crystal that stays is told after a later one's glass, even on the last turn" {
-  var game = new_game(names), rng = random.new(1)
+  var game = new_game(4), rng = random.new(1)
   grow_along(edit game.dish, 0, "g6 g5 g4 g3 g2 h2 h1")
   game.turn = 23
   for seat in [0, 1] { _ = game.leave(seat, outset) }
@@ -147,7 +145,7 @@ test "a crystal that stays is told after a later one's glass, even on the last t
 }
 
 test "the largest crystal leads, and a tie is shared" {
-  var game = new_game(names[..3])
+  var game = new_game(3)
   grow_along(edit game.dish, 0, "j6")
   expect game.leaders() == [0]
   grow_along(edit game.dish, 2, "f12")
@@ -155,7 +153,7 @@ test "the largest crystal leads, and a tie is shared" {
 }
 
 test "a game ends when its last inlet is covered" {
-  var game = new_game(names[..2]), rng = random.new(1)
+  var game = new_game(2), rng = random.new(1)
   while not particles.open_inlets(game.dish, :any_inlet).is_empty() {
     expect game.ending() is none
     _ = particles.release(edit game.dish, :any_inlet, edit rng)
@@ -165,7 +163,7 @@ test "a game ends when its last inlet is covered" {
 }
 
 test "a move that covers the last inlet ends the game, with no release" {
-  var game = new_game(names[..2]), rng = random.new(1)
+  var game = new_game(2), rng = random.new(1)
   samples.cover_all_inlets_but_one(edit game.dish)
 
   move = Move.grow(spot("a13"))
@@ -186,7 +184,7 @@ fn random_move(edit rng: Rng) -> Move {
 }
 
 test "in a cluttered dish, leavers turn to glass unless that would trap a particle" (seed: u64) {
-  var game = new_game(names), rng = random.new(seed)
+  var game = new_game(4), rng = random.new(seed)
   game.dish = samples.cluttered(4, edit rng)
   for _ in 0..rng.below(120) {
     game.dish.set_baffle([rng.below(spot_count)]) catch _ {}
@@ -223,7 +221,7 @@ test "in a cluttered dish, leavers turn to glass unless that would trap a partic
 }
 
 test "random games go round in order, and end" (players: PlayerCount, seed: u64) {
-  var game = new_game(names[..players]), rng = random.new(seed), played = 0
+  var game = new_game(players), rng = random.new(seed), played = 0
   while game.to_move() is some(seat) {
     expect seat == played % players
     report = game.play(seat, random_move(edit rng), outset, edit rng) catch _ { continue }

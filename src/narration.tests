@@ -1,18 +1,16 @@
 import random
 import ./dish { Dish }
 import ./particles { Catch }
-import ./samples { new_game, outset, spot, spots }
+import ./samples { new_game, outset, player_names, spot, walled_in }
 import ./strategy { Position }
 import ./protocol
-
-const names: List<Text> = ["ann", "bob", "cy"]
 
 fn report_of(game: Game, catches: [Catch]) -> Report {
   Report { dish: game.dish, entry: :any_inlet, prospects: forecast(game.dish, :any_inlet), catches }
 }
 
 test "a turn says where each particle came from, who caught it and where" {
-  game = new_game(names)
+  game = new_game(3)
   report = report_of(game, [
     Catch { inlet: 2, spot: spot("n12"), owner: 1 },
     Catch { inlet: 7, spot: spot("a7"), owner: 2 },
@@ -30,11 +28,9 @@ test "a turn says where each particle came from, who caught it and where" {
 }
 
 test "a hint writes no chance, and a certain one, as the map does" {
-  var board = Dish.new(2)
-  board.set_baffle(spots("f10 h10 g9 g11"))
   (seat, line) =
     each((0, "inlet 1: no chance, worth 0.00"), (1, "grow m9: 100% chance, worth 4.00"))
-  expect hint(strategy.advise(Position { dish: board, seat })).lines()[0] == line
+  expect hint(strategy.advise(Position { dish: walled_in(), seat })).lines()[0] == line
 }
 
 test "a hint can put an inlet first" {
@@ -78,7 +74,7 @@ test "a hint doesn't promise three cells from an inlet that fewer could cover" {
 }
 
 test "each hinted move can be typed, and the map then prints its chance" (seed: u64) {
-  var rng = random.new(seed), game = new_game(names[..rng.between(2, 3)])
+  var rng = random.new(seed), game = new_game(rng.between(2, 3))
   for _ in 0..rng.below(24) {
     at = rng.below(grid.spot_count - 2)
     move = if rng.chance(0.5) { Move.baffle(at, at + 2) } else { :inlet(rng.between(1, 8)) }
@@ -96,7 +92,7 @@ test "each hinted move can be typed, and the map then prints its chance" (seed: 
 }
 
 test "only the mover is told the time, in whole seconds rounded up" {
-  game = new_game(names)
+  game = new_game(3)
   (spent, told) = each(
     (0s, "120 seconds"),
     (1s - 1us, "120 seconds"),
@@ -113,7 +109,7 @@ test "only the mover is told the time, in whole seconds rounded up" {
 test "the result names everyone who has the largest crystal" {
   var ties = 0
   for seed in 0..60 {
-    var game = new_game(names), rng = random.new(seed)
+    var game = new_game(3), rng = random.new(seed)
     while game.to_move() is some(seat) {
       open = particles.open_inlets(game.dish, :any_inlet)
       _ = game.play(seat, :inlet(open[rng.below(open.size)]), outset, edit rng)
@@ -121,7 +117,7 @@ test "the result names everyone who has the largest crystal" {
 
     sizes = List.filled_by(3, seat => game.dish.cells.count(cell => cell == :crystal(seat)))
     most = sizes.max() else panic("there are players")
-    winners = [0, 1, 2].filter(seat => sizes[seat] == most).map(seat => names[seat])
+    winners = [0, 1, 2].filter(seat => sizes[seat] == most).map(seat => player_names[seat])
     outcome = match winners {
       [winner] => "{winner} wins with {most} cells"
       else => "{winners.join(" and ")} share the win, with {most} cells each"

@@ -1,8 +1,7 @@
-import ./samples { grow_along, spot, spots }
+import ./samples { cover_inlet_1, grow_along, spot, spots, walled_in }
 
 test "a walled-in crystal catches nothing" (seed: u64) {
-  var dish = Dish.new(2), rng = random.new(seed)
-  dish.set_baffle(spots("f10 h10 g9 g11"))
+  var dish = walled_in(), rng = random.new(seed)
   for _ in 0..3 { _ = release(edit dish, :any_inlet, edit rng) }
 
   expect dish.size_of(0) == 1 and dish.size_of(1) == 10
@@ -47,7 +46,7 @@ test "a particle that touches three cells at once is as likely to go to each" {
 test "each particle of a release draws its own inlet, evenly from those that are open" {
   set_time_limit(120s)
   var dish = Dish.new(2), rng = random.new(1)
-  grow_along(edit dish, 1, "m9 m8 m7 m6 m5 m4 m3 m2 m1")
+  cover_inlet_1(edit dish)
 
   // Seven inlets are open, so each of their 343 sequences should come up about 20 times.
   var counts = Map<List<Inlet>, Int>()

@@ -8,8 +8,11 @@ import ./particles
 // When a game begins. Most tests let no time pass.
 pub const outset = MonotonicTime.distant_past()
 
-pub fn new_game(names: [Text]) -> Game {
-  Game.new(names.map(name => Player { name }), 120s, outset)
+// By seat.
+pub const player_names: List<Text> = ["ann", "bob", "cy", "di"]
+
+pub fn new_game(players: PlayerCount) -> Game {
+  Game.new(player_names[..players].map(name => Player { name }), 120s, outset)
 }
 
 pub fn spot(name: Str) -> Spot { grid.parse(name) else panic("there's no spot {name}") }
@@ -45,6 +48,19 @@ pub fn overgrown(players: PlayerCount, edit rng: Rng) -> Dish {
 
   dish
 }
+
+// Sets glass on every side of the first of two seeds.
+pub fn wall_in_first_seed(edit dish: Dish) { dish.set_baffle(spots("f10 h10 g9 g11")) }
+
+// A new dish for two, in which the first crystal is walled in.
+pub fn walled_in() -> Dish {
+  var dish = Dish.new(2)
+  wall_in_first_seed(edit dish)
+  dish
+}
+
+// Grows the second of two crystals straight up from its seed, and over inlet 1.
+pub fn cover_inlet_1(edit dish: Dish) { grow_along(edit dish, 1, "m9 m8 m7 m6 m5 m4 m3 m2 m1") }
 
 // Grows a new dish's two crystals over every inlet but 6, which the first can cover at a13.
 pub fn cover_all_inlets_but_one(edit dish: Dish) {

@@ -2,20 +2,13 @@ import random
 import ./dish { Cell, Inlet, PlayerCount, spot_of }
 import ./forecast { forecast }
 import ./grid { Spot }
-import ./samples { cluttered, overgrown, spot, spots }
+import ./samples { cluttered, cover_inlet_1, overgrown, spot, spots, walled_in }
 
 fn best_moves(dish: Dish, seat: Seat) -> List<Move> {
   advise(Position { dish, seat }).best.map(rating => rating.move)
 }
 
 fn grows(names: Str) -> List<Move> { spots(names).map(at => Move.grow(at)) }
-
-// The first of two crystals has glass on every side.
-fn walled_in() -> Dish {
-  var dish = Dish.new(2)
-  dish.set_baffle(spots("f10 h10 g9 g11"))
-  dish
-}
 
 test "of moves that tie, the top comes first, then the left, and the lowest inlet" {
   expect best_moves(Dish.new(2), 0) == grows("h10 g9 g11")
@@ -48,13 +41,6 @@ test "with fewer than three moves, all are advised" {
   expect best_moves(dish, 0) == [:inlet(7), :inlet(8)]
 }
 
-test "covering the last inlet leaves no chance, and is worth 1" {
-  var dish = Dish.new(2)
-  samples.cover_all_inlets_but_one(edit dish)
-  rating = rate(Position { dish, seat: 0 }, :grow(spot("a13")))
-  expect rating.odds is none and rating.worth() == 1.0
-}
-
 test "an inlet is worth less as a crystal nears it, and hard then chooses another" {
   (branch, worth, chosen): (Str, Str, Move) =
     each(("c7 b7", "1.00", :inlet(6)), ("c7", "1.97", :inlet(6)), ("", "2.87", :inlet(7)))
@@ -69,6 +55,7 @@ test "beside the last open inlet, a move counts one particle, or none if it cove
   samples.cover_all_inlets_but_one(edit dish)
   position = Position { dish, seat: 0 }
   expect rate(position, :inlet(6)).worth() == 1.0
+  expect growing_moves(position).has(:grow(spot("a13")))
   for move in growing_moves(position) {
     rating = rate(position, move)
     if move == :grow(spot("a13")) {
@@ -98,7 +85,7 @@ test "easy grows at any legal spot, however many of its cells that touches" {
 
 test "with nowhere to grow, easy chooses any open inlet" {
   var dish = walled_in()
-  samples.grow_along(edit dish, 1, "m9 m8 m7 m6 m5 m4 m3 m2 m1")
+  cover_inlet_1(edit dish)
   expect_even_choice(dish, List.filled_by(7, i => Move.inlet(i + 2)))
 }
 
