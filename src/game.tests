@@ -1,5 +1,4 @@
 import ./dish { PlayerCount }
-import ./narration
 import ./samples { as_glass, cover_inlet_1, grow_along, has_trap, new_game, outset, spot, spots }
 
 // Lets other modules' tests take up a game part of the way through.
@@ -117,8 +116,8 @@ test "a leaver's crystal that an inlet needs stays until that inlet is covered" 
   expect game.play(1, :inlet(4), outset, edit rng).glassing == Glassing { stayed: [0] }
 
   report = game.play(2, :inlet(1), outset, edit rng)
-  expect narration.turn(game, 2, :inlet(1), report)
-    .ends_with("sticks to ann at m1, and covers the inlet.\nann's crystal turns to glass.\n")
+  expect report.catches == [Catch { inlet: 1, spot: spot("m1"), owner: 0 }]
+  expect report.glassing == Glassing { turned: [0] }
   expect game.play(1, :inlet(1), outset, edit rng) fails Refusal.inlet_covered
   expect game.play(1, :baffle(spot("c4"), spot("c4")), outset, edit rng) succeeds
 }
@@ -129,19 +128,6 @@ test "if an inlet needs one of two leavers' crystals, the later one stays" {
   expect game.leave(1, outset) == Glassing {}
   expect game.leave(0, outset) == Glassing { turned: [0], stayed: [1] }
   expect game.dish.size_of(1) == 1
-}
-
-test "a crystal that stays is told after a later one's glass, even on the last turn" {
-  var game = new_game(4), rng = random.new(1)
-  grow_along(edit game.dish, 0, "g6 g5 g4 g3 g2 h2 h1")
-  game.turn = 23
-  for seat in [0, 1] { _ = game.leave(seat, outset) }
-
-  report = game.play(3, :inlet(5), outset, edit rng)
-  expect narration.turn(game, 3, :inlet(5), report).lines().last_items(2) == [
-    "bob's crystal turns to glass.",
-    "ann's crystal stays, since an open inlet leads to no other.",
-  ]
 }
 
 test "the largest crystal leads, and a tie is shared" {
@@ -166,12 +152,8 @@ test "a move that covers the last inlet ends the game, with no release" {
   var game = new_game(2), rng = random.new(1)
   samples.cover_all_inlets_but_one(edit game.dish)
 
-  move = Move.grow(spot("a13"))
-  report = game.play(0, move, outset, edit rng)
-  expect narration.turn(game, 0, move, report)
-    == "\nann adds a cell at a13.\nThat covers the last inlet.\n"
-  expect narration.prompt(game, 0, outset)
-    == "Game over: every inlet is covered.\nbob wins with 32 cells. Type start to play again.\n"
+  expect game.play(0, :grow(spot("a13")), outset, edit rng).catches.is_empty()
+  expect game.ending() == :inlets_covered and game.leaders() == [1]
 }
 
 fn random_move(edit rng: Rng) -> Move {

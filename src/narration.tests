@@ -1,7 +1,8 @@
 import random
 import ./dish { Dish }
+import ./game { game_in }
 import ./particles { Catch }
-import ./samples { new_game, outset, player_names, spot, walled_in }
+import ./samples { grow_along, new_game, outset, player_names, spot, walled_in }
 import ./strategy { Position }
 import ./protocol
 
@@ -25,6 +26,43 @@ test "a turn says where each particle came from, who caught it and where" {
     "A particle from inlet 2 sticks to bob at n12.",
     "A particle from inlet 7 sticks to cy at a7, and covers the inlet.",
   ]
+}
+
+test "a crystal's glass is told after the particle that covers the inlet that needed it" {
+  var board = Dish.new(3), rng = random.new(1)
+  grow_along(edit board, 0, "j6 j5 k5 l5 m5 m4 m3 m2 l2 l1")
+  var game = game_in(board)
+  _ = game.leave(0, outset)
+  _ = game.play(1, :inlet(4), outset, edit rng)
+
+  report = game.play(2, :inlet(1), outset, edit rng)
+  expect turn(game, 2, :inlet(1), report)
+    .ends_with("sticks to ann at m1, and covers the inlet.\nann's crystal turns to glass.\n")
+}
+
+test "a crystal that stays is told after a later one's glass, even on the last turn" {
+  var board = Dish.new(4), rng = random.new(1)
+  grow_along(edit board, 0, "g6 g5 g4 g3 g2 h2 h1")
+  var game = game_in(board, turn: 23)
+  for seat in [0, 1] { _ = game.leave(seat, outset) }
+
+  report = game.play(3, :inlet(5), outset, edit rng)
+  expect turn(game, 3, :inlet(5), report).lines().last_items(2) == [
+    "bob's crystal turns to glass.",
+    "ann's crystal stays, since an open inlet leads to no other.",
+  ]
+}
+
+test "a move that covers the last inlet is told with no release, and then the result is" {
+  var board = Dish.new(2), rng = random.new(1)
+  samples.cover_all_inlets_but_one(edit board)
+  var game = game_in(board)
+
+  move = Move.grow(spot("a13"))
+  report = game.play(0, move, outset, edit rng)
+  expect turn(game, 0, move, report) == "\nann adds a cell at a13.\nThat covers the last inlet.\n"
+  expect prompt(game, 0, outset)
+    == "Game over: every inlet is covered.\nbob wins with 32 cells. Type start to play again.\n"
 }
 
 test "a hint writes no chance, and a certain one, as the map does" {
