@@ -1,55 +1,39 @@
 # Copper in a Dish
 
-A TCP server for an abstract game of branching crystals, for two to four players. Particles wander in from the rim of a dish and stick to the first crystal that they touch, so long branches starve short ones. The largest crystal wins.
+This is a TCP server for an abstract game of branching crystals, for two to four players. Each player owns a crystal in a small dish. Particles wander in from the rim and stick to the first crystal that they touch, so long branches starve short ones. The server shows everyone's chance of catching the next particle, and the largest crystal wins.
 
-## Run it
+## Start it
 
     stet build
     tmp/main --listen 127.0.0.1:9000
 
-Each player connects with any line-by-line client, such as `nc 127.0.0.1 9000`. Games are kept in memory.
+A turn lasts 120 seconds at most, and `--turn-seconds N` changes that to anything from 1 to 3600. Games are kept in memory, so stopping the server ends them.
 
-Run it only for people who trust each other, since it has no passwords and no rate limit. Anyone who can reach it can join a waiting room and start its game, or slow it down for the others.
+**Run it only for people who trust each other,** since it has no passwords and no rate limit. Anyone who can reach it can join a waiting room and start its game, or slow it down for the others.
 
-A turn lasts 120 seconds at most. `--turn-seconds N` sets that for the whole server, from 1 to 3600.
-
-| Ann types | Bob types |
-|-|-|
-| `join lab ann` | `join lab bob` |
-| `start` | |
-| `grow f10` | `inlet 2` |
-| `baffle r8 r10` | `look 3` |
-
-To play alone, type:
+## Play a first game
+Connect with any line-by-line client, such as `nc 127.0.0.1 9000`. Then type these lines to open a room called lab, add a computer player and begin:
 
     join lab ann
     bot hard
     start
 
-## Play it
-A game has 24 turns, and players who tie for the largest crystal share the win. On your turn, you make one move:
-
-| Move | What it does |
-|-|-|
-| `grow f10` | Adds a cell that shares a side with your crystal |
-| `baffle c4 c6`, `baffle c4` | Sets one to three spots of glass in a row or a column. Particles have to go around it |
-| `inlet 3` | Sends this turn's particles in at that inlet. Otherwise each takes an open one at random |
-
-The server then prints every crystal's chance of catching the next particle, releases three, and prints the dish again for the next player. A crystal that covers an inlet closes it, so a branch can outgrow its own supply.
+The server prints the dish. Your crystal is the `A*` in column g and row 10.
 
 ```
+Turn 1 of 24. The chances from any open inlet are:
    a b c d e f g h i j k l m n o p q r s
- 1             8 . . . . . 1               a: ann, 16 cells
- 2         . . . . . . . . . . .              51% chance
- 3       . . . . . . . . . . . . .            tips a11 9%, d7 9%, e7 7%
+ 1             8 . . . . . 1               a: ann, 1 cell
+ 2         . . . . . . . . . . .              50% chance
+ 3       . . . . . . . . . . . . .            tips g10 50%
  4     . . . . . . . . . . . . . . .
- 5   . . . . . . . . . . . . . . . . .     b: bob, 18 cells
- 6   . . . . . . . . . . . . . . B*. .        49% chance
- 7 7 . . A*A*. . . . . # # # . b b . . 2      tips p6 8%, s11 8%, q8 7%
- 8 . . . . a . . . . . . . . b b b B*. .
- 9 . . . a a . a . . . . . . b . . . . .   A*  one of a's hungriest tips
-10 . a . . a a a a . . . b b b . . . . b   1-8 open inlet    # glass
-11 A*a a a a . . . . . . . . b b b b b B*
+ 5   . . . . . . . . . . . . . . . . .     b: hard1, 1 cell
+ 6   . . . . . . . . . . . . . . . . .        50% chance
+ 7 7 . . . . . . . . . . . . . . . . . 2      tips m10 50%
+ 8 . . . . . . . . . . . . . . . . . . .
+ 9 . . . . . . . . . . . . . . . . . . .   A*  one of a's hungriest tips
+10 . . . . . . A*. . . . . B*. . . . . .   1-8 open inlet    # glass
+11 . . . . . . . . . . . . . . . . . . .
 12 . . . . . . . . . . . . . . . . . . .
 13 6 . . . . . . . . . . . . . . . . . 3
 14   . . . . . . . . . . . . . . . . .
@@ -58,141 +42,110 @@ The server then prints every crystal's chance of catching the next particle, rel
 17       . . . . . . . . . . . . .
 18         . . . . . . . . . . .
 19             5 . . . . . 4
+Your turn, ann (a): grow SPOT, baffle SPOT SPOT or inlet NUMBER.
+You have 120 seconds.
 ```
 
-`look` shows the map again, and `look 3` shows the chances from inlet 3 alone. Neither uses your turn. The other commands are `help`, `rooms`, `leave` and `quit`.
-
-### The clock
-Each turn has the full time, counted from its start, and the line after "Your turn" says how many seconds are left. Nothing restarts or pauses it: not `look`, a refused move or another player's leaving.
-
-If your time runs out, the turn goes on without your move: the chances are printed, three particles enter at any open inlet, and it counts as one of the 24. You stay in the game, and can still win it.
-
-A move counts for the turn that's under way when the server reads it. So one that comes too late is refused if it's someone else's turn by then, and is your next move if your turn has come round again. **Take care against computer players.** They move so quickly that a late move is usually played on your next turn, in a dish that you haven't seen. If your time runs out while you're typing, erase the line.
-
-If you run out of time on two of your own turns in a row, it's as if you had typed `leave`. That turn has no release, and you stay connected. No clock runs during a shutdown.
-
-### Leaving
-If you leave a game that goes on without you, your crystal turns to glass, whether you type `leave` or `quit`, disconnect or run out of time twice. Each of its cells, the seed too, is then like a baffle's: it's drawn as `#` and catches nothing, particles go around it, and nobody can grow or set a baffle there. An inlet that it covered stays closed. Your turns pass with no release.
-
-The room reads "ann's crystal turns to glass." when the turn that's under way ends. That's at once if the turn was yours, and goes for a game's last turn too. Another player's turn has its release first, so the chances and hints that they were shown stay true. A leaving that ends the game changes nothing in the dish, even if an earlier leaver's crystal has yet to turn to glass, and brings no news of any crystal.
-
-There's one exception, since no particle may be trapped. While an open inlet leads to no other crystal, yours stays and goes on catching particles, and that inlet stays open. The room reads "ann's crystal stays, since an open inlet leads to no other." each time that it would have turned to glass. That's at the end of each turn that's played, missed or left, but not one that's passed over. It turns to glass at the end of the first turn after which no open inlet needs it.
-
-### Computer players
-Between games, anyone in a room can add one with `bot easy` or `bot hard`, and remove one by its name, as in `dismiss hard1`. It takes one of the four places, can win, and stays for later games. It moves within a second, never runs out of time and never sets a baffle. When the last person goes, so do the room and its game.
-
-- **Easy** grows at a random legal spot. With nowhere to grow, it chooses a random open inlet.
-- **Hard** makes the `grow` or `inlet` move that's worth most.
-
-A move's **worth** is your chance of catching the next particle after that move, times the fewest particles that its release can have, plus 1 for a `grow`. That's roughly how many cells the turn will gain you. A release stops once its inlets are covered, so in the dish as the move leaves it, an open inlet counts:
-
-- **1** if it shares a side with any crystal
-- otherwise **2** if it shares a side with an empty spot that shares a side with any crystal
-- otherwise **3**
-
-An `inlet` move has its inlet's count. A `grow` has the sum for all open inlets, up to 3.
-
-Moves within a millionth of the best are tied. Then a `grow` comes before an `inlet`, the spot nearest the top and then the left comes first, and so does the lowest inlet.
-
-### Hints
-On your turn, in any game, `hint` shows the three moves that are worth most to you. The first is what hard would play.
+The numbers on the rim are the inlets, where particles enter. Stars mark each crystal's three hungriest tips, which are the cells that are likeliest to catch one. Type `hint` to see your three best moves:
 
     grow h10: 54% chance, worth 2.62
     grow g9: 53% chance, worth 2.60
     grow g11: 53% chance, worth 2.60
 
-Only you read it. It doesn't use your turn or stop your clock, and you may ask again.
+Now type `grow h10`. The server prints the new chances, releases three particles and shows where they stuck. The computer player then moves, and it's your turn again. On each turn you make one of these moves:
+
+| Move | What it does |
+|-|-|
+| `grow f10` | It adds a cell that shares a side with your crystal. |
+| `baffle c4 c6`, `baffle c4` | It sets one to three spots of glass in a row or a column, which particles have to go around. |
+| `inlet 3` | It sends this turn's particles in at that inlet. Otherwise each takes an open one at random. |
+
+A crystal that covers an inlet closes it for good. The game ends after 24 turns, or sooner if every inlet is covered or only one player is left. Players who tie for the largest crystal share the win.
+
+To play with friends, have each type `join lab` and a name of their own before anyone types `start`. `look` shows the map again, and `look 3` shows the chances from inlet 3 alone. The other commands are `help`, `rooms`, `leave` and `quit`.
+
+**Take care with late moves.** A move counts for the turn that's under way when the server reads it, so a late one is refused only if it's someone else's turn by then. Computer players move so quickly that it's usually played on your next turn, in a dish that you haven't seen. If your time runs out while you're typing, erase the line.
+
+## What's proved
+The compiler proves these rules for every game.
+
+**The dish.** Every crystal cell is connected to its owner's seed. No turn or leaving removes glass, or takes a cell from a player who stays. No open inlet is cut off from every crystal, so a particle always has a way to one.
+
+**Moves.** A move is accepted exactly when it's legal, in turn and in time. It does just what was asked, and a refused one changes nothing. You can move only in your own room's game, as the player who has your name.
+
+**Releases.** The forecast before a release is made for the very dish and inlets that the release uses, and each map is drawn from the forecast for its own dish. A crystal has no chance exactly when particles can't reach it, and it then catches none. Each particle adds one cell, at a spot that it could reach, and changes nothing else. A release has three particles unless its inlets get covered first, and it never panics.
+
+**The game.** Turns go round in order, and pass over just those who have left. A game is over exactly when 24 turns have gone, every inlet is covered or fewer than two players remain. Its winners are the remaining players with the most cells. Every room has a person in it.
+
+**Leaving.** When a turn ends, each leaver's crystal turns to glass unless an open inlet needs it, and the turn reports exactly those that stay. No other crystal turns to glass, and one that has never catches again. A leaving doesn't change the dish if it's on another player's turn or ends the game.
+
+**The clock.** Each turn starts with the full time, and neither a refused move nor another player's leaving changes its deadline. No turn is missed before then, and a computer player misses none. A missed turn's release keeps every rule above. The clock puts you out only for a second miss in a row, and that turn has no release.
+
+**Computer players and hints.** A computer player chooses a legal move that isn't a baffle, and the server makes it only on that player's turn. You get a hint only on your turn, for the dish as it stands, and asking changes no game. A hinted move is legal, its chance comes from the forecast that the turn would have, and every particle that's counted for it does enter.
+
+**Connections.** News from your room can interrupt the server's wait for your typing, even partway through a line.
+
+## What's only tested
+- **The percentages** come from solving the walk's equations in floating point. They're compared tip by tip with a plain model and with thousands of real particles, which have to agree to a point or two on a tip that has 10%. Tests also check that particles draw their inlets and tips evenly, and afresh for each release.
+- **Reading and printing** are tested, as are the dish's shape and the places of its inlets and seeds. Random maps are read back and compared with their dish.
+- **Rooms** are compared with a plain model in random play. That covers who has which name and seat, who hears what, that each move reaches its game, and that each way of leaving takes the right player out.
+- **Keeping time** is tested, since the proofs go by the time that a game is told. An overdue turn ends within a second and just once, whatever players do, and a shutdown stops the clocks and the computer players.
+- **Worth and the choice of moves** are compared with a plain model. A hint takes your own chance from the forecast, counts no fewer particles than it has to, and gives the three best moves. Easy chooses evenly. Each computer player's turn gets its move, a move for an earlier dish is dropped, and the release is drawn only after the choice.
+- **Connections** are tested with clients that disconnect, stall, fall silent, type half a line or act at once, and with a limit on each command's memory among 20,000 rooms. A script times the built server over real sockets, with up to 100 rooms and 100 people sending `hint`.
+
+Two things are checked as the server runs: that a new dish has no inlet cut off, and that a forecast's equations can be solved. It isn't proved that a particle's walk ends, since how soon it finds a crystal is up to chance.
 
 ## How much load it takes
-Three things are promised within a second: a computer player moves within one, a hint is answered within one, and no turn outlasts its time by more than one. There's no limit on computer players or hints, so enough of either can break all three promises.
+A computer player should move within a second, a hint should be answered within one, and no turn should outlast its time by more than one. There's no limit on computer players or hints, so enough of either can break all three promises.
 
-On four cores, they were measured to hold with both of these at once, and an address for each person:
-- **400 rooms** of one person and three hard computer players, all playing without pause
-- **100 people** sending `hint` without pause
+On four cores, with an address for each person, they were measured to hold with both of these at once:
+- **400 rooms** had one person and three hard computer players each, all playing without pause.
+- **100 people** sent `hint` without pause.
 
-In ten runs of 10 to 20 seconds, the slowest computer move of a run took 0.3 to 0.9 seconds, and usually 0.5 or less. No hint took over 0.5 seconds, and no turn ended more than 0.5 late. It's much the same with everyone on one address. At 1,000 such rooms, a move took up to 2.1 seconds. A slower or busier machine takes less load. To measure yours:
+In ten runs of 10 to 20 seconds, the slowest computer move of a run took 0.3 to 0.9 seconds, and usually 0.5 or less. No hint took over 0.5 seconds, and no turn ended more than 0.5 late. It's much the same with everyone on one address. At 1,000 such rooms, a move took up to 2.1 seconds. A slower or busier machine takes less load: in later runs with 400 rooms, the slowest move took 0.95 to 1.4 seconds. To measure your machine, run:
 
     stet build && PROGRAM=tmp/main PORT=9000 stet run slow/load.stet
 
-## What's proved
-The proofs cover the rules of the game. They leave out three jobs, which are only tested: reading what you type, working out the percentages, and printing what happened.
+## The finer rules
+NOTES.md has those that aren't here.
 
-**The dish**
-- Every crystal cell is connected to its owner's seed, by cells of the same crystal.
-- No turn or leaving removes glass, or takes a cell from a player who stays.
-- No open inlet is ever cut off from every crystal.
-- No particle is ever trapped: wherever it has wandered, it still has a way to a crystal. How soon it finds that way is up to chance, so it isn't proved that a walk ends.
+### Glass and inlets
+A baffle needs empty spots. It's refused if it would cover an open inlet, or cut one off from every crystal. A covered inlet can't be chosen or looked at. If a chosen inlet is covered partway through a release, the rest of its particles don't enter, since elsewhere they could feed a crystal that was shown with no chance.
 
-**A move**
-- A move is accepted exactly when it's that player's turn, its time hasn't run out and the move is legal. A refused move leaves the game as it was.
-- `grow` is legal on an empty spot beside your own crystal, and adds just that cell to it.
-- A baffle is legal if it's one to three empty spots in a row or a column and neither covers an open inlet nor cuts one off. It puts glass on just the spots from one end to the other.
-- `inlet` is legal if that inlet is open, and the turn's particles then enter only there.
-- You can move only in your own room's game, and only as the player who has your name. It's only tested that the names in a room differ, and that each move does reach the game and is kept.
+### The clock
+Nothing pauses or restarts a turn's clock, and neither `look` nor `hint` uses your turn. If your time runs out, three particles enter at any open inlet without your move, and that counts as one of the 24 turns. If it runs out on two of your own turns in a row, it's as if you had typed `leave`, and you stay connected. No clock runs during a shutdown.
 
-**The forecast and the release**
-- The forecast before a release is made for the dish as the move left it, and for the inlets that the move allows. The release starts from that same dish and those inlets.
-- Each map is drawn from the forecast for its own dish.
-- A crystal has no chance exactly when no particle can touch it without first touching a crystal somewhere else. It then gains nothing from that release.
-- Each particle adds one cell to the crystal that caught it, at a spot that it could reach from its inlet. The release changes nothing else, and never panics.
-- A release has three particles, unless all the inlets that it may use get covered first.
+### Leaving
+If you leave, quit or disconnect, you can't win, and your turns pass with no release. Your whole crystal turns to glass when the turn that's under way ends, even if that's the game's last. This is at once on your own turn. Another player's turn has its release first, so that the chances and hints that they were shown stay true. The room is told, and each of your cells is then like a baffle's: it's drawn as `#`, catches nothing and can't be played on. An inlet that it covered stays closed.
 
-**The game**
-- Turns go round the players in order, and pass over just those who have left.
-- A game is over exactly when 24 turns have gone, every inlet is covered or fewer than two players remain. The winners are exactly the remaining players with the most cells.
+While an open inlet leads to no other crystal, yours stays and goes on catching particles. The room is told so at the end of each turn that's played, missed or left, until no inlet needs it and it turns to glass.
 
-**Leaving**
-- When a turn ends, each leaver's crystal turns to glass, whole, unless an open inlet would then be cut off. No other crystal does.
-- The crystals that a turn reports as staying are exactly the leavers' that are still there, and an open inlet needs each. A leaving reports none if it's on another player's turn or ends the game.
-- Your leaving doesn't change the dish partway through another player's turn. If it ends the game, it doesn't change the dish at all.
-- A crystal that has turned to glass has no chance in any later release, catches nothing and never has a cell again.
-- Every room, and so every game, has a person in it.
+A leaving that ends the game changes nothing in the dish and brings no news of any crystal, even if an earlier leaver's has yet to turn to glass.
 
-These hold once a player counts as having left. It's only tested that `leave`, `quit`, a disconnection and a second missed turn each take the right player out.
+### Computer players
+Between games, anyone in a room can add one with `bot easy` or `bot hard`, and remove one by its name, as in `dismiss hard1`. It takes one of the four places, can win, has no clock and stays for later games. When the last person goes, so do the room and its game.
 
-**The clock**
-- Each turn starts with the full time. A refused move, or another player's leaving, doesn't change its deadline.
-- No turn is missed before its deadline, and no person's move is accepted in it from then on. A computer player never misses a turn.
-- A missed turn counts as one turn, and leaves you in the game. Its particles enter the dish as it stood, at any open inlet, and keep all the rules above.
-- The clock puts you out only when your time is up and you missed your previous turn too. That second miss never has a release.
+Easy grows at a random legal spot, or chooses a random open inlet if it has nowhere to grow. Hard makes the `grow` or `inlet` move that's worth most, which is the one that `hint` puts first. Only you read your hint.
 
-These go by the time that the game is told. It's only tested that this is the right time, and that an overdue turn is then ended.
+### What a move is worth
+A move's worth is roughly how many cells the turn will gain you. It's your chance of catching the next particle after that move, times the fewest particles that its release can have, plus 1 for a `grow`.
 
-**Computer players and hints**
-- A computer player chooses a legal move, and never a baffle.
-- The server moves for a computer player only on that player's turn. It's only tested that each such turn does get its move, and that a move chosen for an earlier dish is dropped.
-- You get a hint only on your own turn, for your crystal and the dish as it stands. Asking changes no room, game or deadline.
-- A hinted move is legal, and its chance comes from the very forecast that the turn has if you make it. It's only tested that the hint takes your own chance from that forecast, and that its three moves are the best.
-- If you make a hinted move, every particle that was counted for it does enter, however they fall. It's only tested that the count is no lower than it has to be, and that worth is worked out from it.
+In the dish as the move leaves it, an open inlet counts 1 particle if it shares a side with any crystal, 2 if it shares one with an empty spot that does, and otherwise 3. An `inlet` move has its inlet's count, and a `grow` has the sum for all open inlets, up to 3.
 
-**A connection**
-- While the server waits for you to type, even partway through a line, news from your room can interrupt the wait. That the news then reaches you is only tested.
-
-## What's checked at run time
-- A new dish has no inlet cut off.
-- The forecast's equations can be solved, which the solver checks row by row. It's proved that a particle can stick from each spot that they follow it through, but the algebra from there isn't.
-
-## What's only tested
-- The percentages, which come from solving the walk's equations in floating point. They're compared tip by tip with a plain model, and with real particles: 20,000 first particles in each of six cases, and 3,000 second and third ones. For a tip that has 10%, the first particles have to agree to about one point, and the others to about two.
-- That each particle draws its own inlet, that each cell it touches is as likely to catch it, and that each release is drawn afresh.
-- The dish's shape, and where its inlets and seeds are.
-- Reading commands, and printing. Random maps are read back and compared with their dish and forecast.
-- That a turn ends within a second of its deadline whatever players do, that it ends just once when a move, a leaving and the clock come together, and that a shutdown stops the clocks.
-- Rooms, the seats in a room's later games, the seconds that a player is told, what follows a second miss, and who hears what. Random play is compared with a plain model of those.
-- Worth, ties and hard's choice, which are compared with a plain model. The particles that a worth counts are also compared with a search of every way that they could fall.
-- That easy's choices are equally likely. Neither easy nor hard is handed more than the dish and its seat, and a release is drawn only after the move is chosen.
-- Seating and dismissing computer players, and that none moves in a shutdown. A script times their moves on the built server, in 20 rooms and beside a flood of hints. It then times moves, hints and turns in 100 rooms, beside 100 people sending `hint`, with an address for each person.
-- That no command needs more than a connection's share of memory, among 20,000 rooms.
-- Disconnections, the idle limit, shutdowns, stalled clients and players who act at once. A script plays 50 games at a time on the built server, beside a client that has stopped reading, and lets the real clock end 50 more.
+Moves within a millionth of the best are tied. Then a `grow` comes before an `inlet`, the spot nearest the top and then the left comes first, and so does the lowest inlet.
 
 ## The code
-| In src/ | What it has |
+`stet prove` checks the proofs, and `stet test --scripts` runs the tests.
+
+| Where | What it has |
 |-|-|
-| grid, paths | Spots, and what it means for one to lead to another |
-| dish | Crystals, glass and inlets, with the rules that always hold |
-| particles, forecast, banded | The random walk, its odds, and the solver for those |
-| game | Turns and the result |
-| strategy | What moves are worth, and which a computer player makes |
-| thinking | The line in which hints and computer players wait to be worked out |
-| picture, narration, protocol | What players read and type |
-| lobby, talk, timekeeper, bots, main | Rooms, connections, the tasks that keep time and move computer players, and startup |
+| src/grid, paths | Spots, and what it means for one to lead to another |
+| src/dish | Crystals, glass and inlets, with the rules that always hold |
+| src/particles, forecast, banded | The random walk, its odds, and the solver for those |
+| src/game | Turns and the result |
+| src/strategy, thinking | What moves are worth, and the line in which they wait to be worked out |
+| src/picture, narration, protocol | What players read and type |
+| src/lobby, lobby/ | The shared state, with a part each for outboxes, seating, games, computer players' turns and clocks |
+| src/talk, timekeeper, bots, main | Connections, the tasks that keep time and move computer players, and startup |
+| src/scenes/ | Tests of what clients see, by topic. Their helpers are in src/main.tests |
+| test/, slow/ | Scripts that load the built server, and a reader of printed maps |
